@@ -1,0 +1,71 @@
+// The rock between the portals, and what the geologist can tell of it from outside.
+import random { Rng }
+
+pub const length = 1800
+const gradient = 50  // The floor falls one metre in this many, from the high portal to the low.
+
+pub table Side | title: Str {
+  west         | "West"
+  east         | "East"
+}
+
+// `pace` is the metres that a crew digs in a week.
+pub table Rock | title: Str       | pace: Int {
+  granite      | "granite"        | 24
+  limestone    | "limestone"      | 40
+  sandstone    | "sandstone"      | 48
+  shale        | "shale"          | 60
+  fault        | "shattered rock" | 30
+}
+
+// Metres from the west portal.
+pub data Stretch { from: Int, to: Int }
+
+pub data Mountain {
+  rocks: List<Rock>,  // One for each metre, from the west.
+  high_portal: Side,
+  suspected_faults: List<Stretch> = [],
+} where rocks.size == length
+
+// Every fault lies in a suspected stretch, but one suspicion in three is a false alarm.
+pub fn Mountain.new(edit rng: Rng) -> Mountain {
+  var rocks = bands(edit rng), suspected_faults = List<Stretch>()
+  for earliest in [150, 670, 1190] {
+    from = earliest + 10 * rng.between(0, 25)
+    to = from + 200
+    suspected_faults.push(Stretch { from, to })
+    if rng.below(3) == 0 { continue }
+
+    thickness = rng.between(30, 45)
+    start = rng.between(from, to - thickness)
+    for at in start..start + thickness { rocks[at] = :fault }
+  }
+
+  Mountain { rocks, high_portal: Side.all[rng.below(2)], suspected_faults }
+}
+
+// The kinds of rock are dealt like cards, so that no mountain is all granite or all shale.
+fn bands(edit rng: Rng) -> List<Rock> {
+  var rocks = List<Rock>()
+  while rocks.size < length {
+    var kinds = [Rock.granite, :limestone, :sandstone, :shale]
+    rng.shuffle(edit kinds)
+    for kind in kinds { rocks.grow_by(rng.between(70, 200), kind) }
+  }
+
+  rocks.truncate(length)
+  rocks
+}
+
+// The rock that a crew meets when it has dug `depth` metres from its portal.
+pub fn Mountain.rock_at(self, side: Side, depth: Int) -> Rock {
+  match side {
+    :west => @rocks[depth]
+    :east => @rocks[length - 1 - depth]
+  }
+}
+
+// Metres above the low portal.
+pub fn Mountain.portal_height(self, side: Side) -> Int {
+  if side == @high_portal { length / gradient } else { 0 }
+}
