@@ -1,0 +1,52 @@
+// Whether the two real passages touch. Each is given as its course, from its own portal.
+import ./mountain { length }
+import ./units { Micrometres, metre }
+
+pub const width = 3 * metre
+
+pub data Joint {
+  at: Int,            // Metres from the west portal.
+  step: Micrometres,  // How far apart the two centre lines are.
+}
+
+// Some metre of one passage shares ground, or an edge, with some metre of the other. Measured from
+// the west, its metre i runs from i to i + 1, and the east's metre j from length - j - 1 to
+// length - j. Each reaches a metre and a half to either side of its centre.
+pub spec fn touch(west: [Micrometres], east: [Micrometres]) -> Bool {
+  any i in 0..west.size {
+    any j in 0..east.size {
+      spans_meet(i, i + 1, length - j - 1, length - j)
+        and spans_meet(
+          west[i] - 1_500_000,
+          west[i] + 1_500_000,
+          east[j] - 1_500_000,
+          east[j] + 1_500_000,
+        )
+    }
+  }
+}
+
+spec fn spans_meet(from: Int, to: Int, other_from: Int, other_to: Int) -> Bool {
+  from <= other_to and other_from <= to
+}
+
+pub fn find_joint(west: [Micrometres], east: [Micrometres]) -> Joint? {
+  claim (result is not none) == touch(west, east)
+
+  for i in max(length - 1 - east.size, 0)..west.size {
+    if step_at(i, west[i], east) is some(step) { return Joint { at: i + 1, step } }
+  }
+
+  none
+}
+
+// Only the east metre that's abreast of this west one, and its two neighbours, are within reach.
+fn step_at(depth: Int, offset: Micrometres, east: [Micrometres]) -> Micrometres? {
+  abreast = length - 1 - depth
+  for j in max(abreast - 1, 0)..min(abreast + 2, east.size) {
+    step = (offset - east[j]).abs()
+    if step <= width { return step }
+  }
+
+  none
+}

@@ -1,0 +1,21 @@
+fn straight(metres: Size, offset: Micrometres = 0) -> List<Micrometres> {
+  List.filled(metres, offset)
+}
+
+test "faces in line touch once the last metre is gone" {
+  expect find_joint([], []) is none
+  expect find_joint(straight(1000), straight(799)) is none
+  expect find_joint(straight(1000), straight(800)) == Joint { at: 1000, step: 0 }
+}
+
+test "the thinnest wall keeps passages apart, however far they overlap" {
+  sign = each(-1, 1)
+  west = straight(each(900, 901, 1800))
+  expect find_joint(west, straight(900, sign * 3_000_001)) is none
+  expect find_joint(west, straight(900, sign * 3_000_000)) == Joint { at: 900, step: 3 * metre }
+}
+
+test "a face can break into the side of the other passage" {
+  west = straight(999, 5 * metre) + [3 * metre]
+  expect find_joint(west, straight(1000)) == Joint { at: 1000, step: 3 * metre }
+}
