@@ -1,0 +1,88 @@
+// The contract: two headings, a deadline and a fee.
+import random
+import ./heading { Event, Heading, Order, keeps_rules }
+import ./meeting { Joint, find_joint, touch }
+import ./mountain { Mountain, Rock, Side, length }
+import ./units { decimetre }
+
+const spare_weeks = 10  // What the company allows for everything but digging.
+
+pub data Orders { west: Order, east: Order }
+pub data News { west: List<Event>, east: List<Event> }
+
+pub type Outcome = breakthrough(Joint) | out_of_time
+
+pub type Game {
+  pub readonly mountain: Mountain,
+  pub readonly west: Heading,
+  pub readonly east: Heading,
+  pub readonly deadline: Int,
+  pub readonly weeks_worked: Int = 0,
+}
+
+pub fn Game.new(seed: u32) -> Game {
+  var rng = random.stream(seed, 0)
+  Game.under(Mountain(edit rng), seed)
+}
+
+// The seed decides the crews' luck.
+pub fn Game.under(take mountain: Mountain, seed: u32) -> Game {
+  Game {
+    west: Heading(:west, mountain, random.stream(seed, 1)),
+    east: Heading(:east, mountain, random.stream(seed, 2)),
+    deadline: digging_weeks(mountain) + spare_weeks,
+    mountain,
+  }
+}
+
+// How long two crews would take if nothing but the rock held them up.
+fn digging_weeks(mountain: Mountain) -> Int {
+  crew_days = Rock.all.sum(kind => 7 * mountain.rocks.count(rock => rock == kind) / kind.pace)
+  crew_days.ceil_div(2 * 7)
+}
+
+pub fn Game.heading(self, side: Side) -> read Heading {
+  match side {
+    :west => @west
+    :east => @east
+  }
+}
+
+// None while the game goes on.
+pub fn Game.outcome(self) -> Outcome? {
+  claim (result is some(:breakthrough(_))) == touch(@west.passage.course, @east.passage.course)
+  claim if result is none { @weeks_worked < @deadline }
+  claim if result is some(:out_of_time) { @weeks_worked >= @deadline }
+
+  if @joint() is some(joint) { return :breakthrough(joint) }
+  if @weeks_worked >= @deadline { :out_of_time } else { none }
+}
+
+fn Game.joint(self) -> Joint? { find_joint(@west.passage.course, @east.passage.course) }
+
+// The west crew works first. If it breaks through, the east crew has nothing left to do.
+pub fn Game.play_week(edit self, orders: Orders) -> News {
+  claim keeps_rules(old @west, @west, orders.west) and keeps_rules(old @east, @east, orders.east)
+
+  @weeks_worked += 1
+  west = @west.work(orders.west, @mountain, @east.passage.course)
+  if @joint() is not none { return News { west, east: [] } }
+  News { west, east: @east.work(orders.east, @mountain, @west.passage.course) }
+}
+
+// In pounds.
+pub data Fee { contract: Int, early_bonus: Int, step_penalty: Int, waste_penalty: Int }
+
+pub fn Game.fee(self, joint: Joint) -> Fee {
+  Fee {
+    contract: 10_000,
+    early_bonus: 1000 * (@deadline - @weeks_worked),
+    step_penalty: 150 * (joint.step / decimetre),
+    waste_penalty: 3 * @overlap(),
+  }
+}
+
+pub fn Fee.total(self) -> Int { @contract + @early_bonus - @step_penalty - @waste_penalty }
+
+// The metres by which the faces have really passed. It's negative while there's rock between them.
+pub fn Game.overlap(self) -> Int { @west.depth() + @east.depth() - length }

@@ -1,0 +1,39 @@
+const both_dig = Orders { west: :dig, east: :dig }
+
+fn sandstone_game(seed: u32) -> Game {
+  Game.under(Mountain { rocks: List.filled(length, :sandstone), high_portal: :east }, seed)
+}
+
+test "idle crews run out of time in the last week, and no sooner" {
+  var game = sandstone_game(1)
+  for _ in 0..game.deadline {
+    expect game.outcome() is none
+    _ = game.play_week(Orders { west: :rest, east: :rest })
+  }
+
+  expect game.outcome() == :out_of_time
+}
+
+test "each crew follows its own order" {
+  var game = sandstone_game(1)
+  news = game.play_week(Orders { west: :rest, east: :dig })
+  expect news == News { west: [:rested], east: [:dug(48), :entered(:sandstone)] }
+}
+
+test "crews that survey often meet face to face" (seed: u32) {
+  var game = sandstone_game(seed)
+  while game.outcome() is none {
+    order: Order = if game.weeks_worked % 4 == 3 { :survey } else { :dig }
+    _ = game.play_week(Orders { west: order, east: order })
+  }
+
+  expect game.outcome() is some(:breakthrough(_))
+  expect game.overlap() == 0
+}
+
+test "crews that never survey can pass without touching" {
+  var game = sandstone_game(1)
+  while game.outcome() is none { _ = game.play_week(both_dig) }
+  expect game.outcome() == :out_of_time
+  expect game.overlap() > 0
+}
