@@ -1,0 +1,31 @@
+// Answers each of the player's lines.
+import ./command
+import ./game { Game, Orders }
+import ./report
+import ./story
+
+const help: Str = embed "help.txt"
+
+pub data Reply { lines: List<Text>, is_last: Bool = false }
+
+pub fn opening(game: Game, seed: u32) -> List<Text> {
+  story.commission(game, seed) + report.weekly(game)
+}
+
+pub fn answer(edit game: Game, line: Str) -> Reply {
+  asked = command.parse(line) catch mistake { return Reply { lines: [mistake.message] } }
+  match asked {
+    :work(orders) => work(edit game, orders)
+    :report => Reply { lines: report.weekly(game) }
+    :help => Reply { lines: help.lines().map(text => "{text}") }
+    :quit => Reply { lines: ["You leave the mountain to someone else."], is_last: true }
+  }
+}
+
+fn work(edit game: Game, orders: Orders) -> Reply {
+  news = story.news(game.play_week(orders))
+  match game.outcome() {
+    some(outcome) => Reply { lines: news + story.ending(game, outcome), is_last: true }
+    none => Reply { lines: news + report.weekly(game) }
+  }
+}

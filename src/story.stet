@@ -1,0 +1,79 @@
+// What the player is told as things happen: the commission, each week's news and the ending.
+import ./game { Game, News, Outcome }
+import ./heading { Event }
+import ./meeting { Joint, width }
+import ./mountain { length }
+import ./passage { face_offset }
+import ./units { decimetre, metre }
+import ./wording
+
+pub fn commission(game: Game, seed: u32) -> List<Text> {
+  [
+    "MEETING UNDER THE MOUNTAIN (mountain {seed})",
+    "",
+    "The railway wants {length} m of tunnel in {game.deadline} weeks. You have a crew at each end.",
+    "Their passages are only {width / metre} m wide, and neither runs quite where its crew thinks.",
+    "",
+    "Each week, give an order for each crew, west first: \"dig survey\". Or type help.",
+  ]
+}
+
+pub fn news(news: News) -> List<Text> {
+  news.west.map(event => "West: {told(event)}") + news.east.map(event => "East: {told(event)}")
+}
+
+fn told(event: Event) -> Text {
+  match event {
+    :dug(metres) => "Dug about {metres} m."
+    :entered(rock) => "Struck {rock.title}."
+    :siding_filled => "Digging stopped early. The wagons and the siding were full."
+    :reached_daylight => "Daylight! This passage has come out on the far side."
+    :surveyed(before, after) => "Surveyed. The face is {wording.offset(after.offset)}, down from {wording.margin(before.offset)}."
+    :rested => "Rested."
+  }
+}
+
+pub fn ending(game: Game, outcome: Outcome) -> List<Text> {
+  match outcome {
+    :breakthrough(joint) => breakthrough(game, joint)
+    :out_of_time => out_of_time(game)
+  }
+}
+
+fn breakthrough(game: Game, joint: Joint) -> List<Text> {
+  fee = game.fee(joint)
+  [
+    "",
+    "== BREAKTHROUGH in week {game.weeks_worked} of {game.deadline} ==",
+    "A drill slips into empty air, {joint.at} m from the west portal, and every lamp",
+    "leans in the draught. {verdict(joint.step / decimetre)}",
+    "",
+    account_line("Contract", fee.contract),
+    account_line("{wording.weeks(game.deadline - game.weeks_worked)} early", fee.early_bonus),
+    account_line("Centres {wording.metres(joint.step)} apart", -fee.step_penalty),
+    account_line("{game.overlap()} m dug in vain", -fee.waste_penalty),
+    account_line("Your fee, in pounds", fee.total()),
+  ]
+}
+
+table verdict(step_decimetres: Int) -> Str {
+  0..=4  => "You can hardly find the seam."
+  5..=14 => "A little trimming, and the rails will run true."
+  else   => "The trains will always slow for the kink."
+}
+
+fn account_line(item: Str, pounds: Int) -> Text {
+  "  {item.pad_end(24)}{pounds.with_commas().pad_start(7)}"
+}
+
+fn out_of_time(game: Game) -> List<Text> {
+  overlap = game.overlap()
+  apart = face_offset(game.west.passage.course) - face_offset(game.east.passage.course)
+  along = if overlap < 0 { "were {-overlap} m short" } else { "had passed by {overlap} m" }
+  [
+    "",
+    "== OUT OF TIME ==",
+    "The company sends its own surveyors, and another engineer.",
+    "Your faces {along}, and {wording.metres(apart.abs())} out of line with each other.",
+  ]
+}

@@ -1,0 +1,26 @@
+// How measurements are written.
+import ./estimate { Estimate }
+import ./units { Micrometres, decimetre }
+
+fn tenths(count: Int) -> Text {
+  sign = if count < 0 { "-" } else { "" }
+  "{sign}{count.abs() / 10}.{count.abs() % 10}"
+}
+
+// Drops what's less than a tenth of a metre.
+pub fn metres(size: Micrometres) -> Text { "{tenths(size / decimetre)} m" }
+
+pub fn margin(estimate: Estimate) -> Text { "±{tenths(estimate.stated().margin)}" }
+
+pub fn distance(estimate: Estimate) -> Text {
+  "{tenths(estimate.stated().value)} m ({margin(estimate)})"
+}
+
+pub fn offset(estimate: Estimate) -> Text {
+  north = estimate.stated().value
+  if north == 0 { return "on the line ({margin(estimate)})" }
+  direction = if north > 0 { "north" } else { "south" }
+  "{tenths(north.abs())} m {direction} of the line ({margin(estimate)})"
+}
+
+pub fn weeks(count: Int) -> Text { count.with_noun("week", "weeks") }
