@@ -1,6 +1,6 @@
 // The contract: two headings, a deadline and a fee.
 import random
-import ./heading { Event, Heading, Order, keeps_rules }
+import ./heading { Event, Heading, Order, Refusal, keeps_rules }
 import ./meeting { Joint, find_joint, touch }
 import ./mountain { Mountain, Rock, Side, length }
 import ./units { decimetre }
@@ -9,6 +9,8 @@ const spare_weeks = 10  // What the company allows for everything but digging.
 
 pub data Orders { west: Order, east: Order }
 pub data News { west: List<Event>, east: List<Event> }
+
+pub data Refused { side: Side, reason: Refusal }
 
 pub type Outcome = breakthrough(Joint) | out_of_time
 
@@ -63,6 +65,10 @@ fn Game.joint(self) -> Joint? { find_joint(@west.passage.course, @east.passage.c
 // The west crew works first. If it breaks through, the east crew has nothing left to do.
 pub fn Game.play_week(edit self, orders: Orders) -> News {
   claim keeps_rules(old @west, @west, orders.west) and keeps_rules(old @east, @east, orders.east)
+  claim if fails { identical(self, old self) }
+
+  if @west.refusal(orders.west) is some(reason) { fail Refused { side: :west, reason } }
+  if @east.refusal(orders.east) is some(reason) { fail Refused { side: :east, reason } }
 
   @weeks_worked += 1
   west = @west.work(orders.west, @mountain, @east.passage.course)

@@ -37,3 +37,13 @@ test "crews that never survey can pass without touching" {
   expect game.outcome() == :out_of_time
   expect game.overlap() > 0
 }
+
+test "if one crew refuses its order, the other doesn't work either" {
+  var game = sandstone_game(1)
+  expect game.play_week(Orders { west: :dig, east: :line }) fails Refused {
+    side: :east,
+    reason: :nothing_to_line,
+  }
+
+  expect game.weeks_worked == 0 and game.west.depth() == 0
+}

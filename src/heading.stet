@@ -4,11 +4,18 @@ import ./meeting { find_joint }
 import ./mountain { Mountain, Rock, Side, length }
 import ./passage { Fix, Passage, continues }
 import ./units { Micrometres }
+import ./walls { Walls }
 
 pub const siding_loads = 30  // A metre of tunnel makes one load of rubble.
 const minutes_a_week = 6 * 24 * 60
 
-pub type Order = dig | survey | rest
+pub type Order = dig | line | survey | rest
+
+// Why a crew can't carry out an order.
+pub table Refusal | message: Str {
+  fallen          | "A roof fall blocks the rails. Order line to clear it."
+  nothing_to_line | "There's no bad ground to line."
+}
 
 // What a foreman has to tell at the end of a week.
 pub type Event =
@@ -16,6 +23,10 @@ pub type Event =
   | entered(Rock)
   | siding_filled
   | reached_daylight
+  | lined(Int)
+  | roof_fell
+  | worked_at_fall
+  | cleared_fall
   | surveyed(before: Fix, after: Fix)
   | rested
 
@@ -25,6 +36,7 @@ pub type Heading {
   pub readonly passage: Passage,
   pub readonly rubble: Int = 0,  // Loads waiting in the siding.
   pub readonly hauled: Int = 0,  // Loads tipped outside.
+  pub readonly walls: Walls = Walls(),
   rng: Rng,
 }
   // No rubble vanishes, and there's never more inside than the siding holds.
@@ -38,9 +50,24 @@ pub fn Heading.new(side: Side, mountain: Mountain, take rng: Rng) -> Heading {
 
 pub fn Heading.depth(self) -> Int { @passage.course.size }
 
+// What keeps the wagons from the face, if anything does.
+fn Heading.blockage(self) -> Refusal? {
+  if @walls.has_fallen() { return :fallen }
+  none
+}
+
+pub fn Heading.refusal(self, order: Order) -> Refusal? {
+  match order {
+    :dig | :survey => @blockage()
+    :line => if @walls.needs_work() { none } else { :nothing_to_line }
+    :rest => none
+  }
+}
+
 // The loads that the wagons can take out this week. Trips grow longer with the tunnel, and a
 // heading that's driven downhill has to pull its full wagons up.
 pub fn Heading.haulage(self) -> Int {
+  if @blockage() is not none { return 0 }
   effort = if @is_downhill { 42_000 } else { 50_000 }
   effort / (600 + @depth())
 }
@@ -52,14 +79,19 @@ pub fn Heading.work(
   mountain: Mountain,
   other: [Micrometres],
 ) -> List<Event> {
+  proved require @refusal(order) is none
   claim keeps_rules(old self, self, order)
 
   spare_wagons = @clear_siding()
-  match order {
+  var events: List<Event> = match order {
     :dig => @dig(spare_wagons, mountain, other)
+    :line => @line()
     :survey => [@survey()]
     :rest => [:rested]
   }
+
+  if @walls.weather(edit @rng, is_propped: order == :line) { events.push(:roof_fell) }
+  events
 }
 
 // What any week may do to a heading.
@@ -67,7 +99,11 @@ pub spec fn keeps_rules(before: Heading, after: Heading, order: Order) -> Bool {
   continues(after.passage.course, before.passage.course)
     and (order == :dig or after.passage.course == before.passage.course)
     and 0 <= after.hauled - before.hauled <= before.haulage()
+    and (is_open(before)
+      or (after.passage.course == before.passage.course and after.hauled == before.hauled))
 }
+
+spec fn is_open(heading: Heading) -> Bool { heading.walls.fall_weeks == 0 }
 
 // The wagons run whatever the order is. Returns how many more loads they could take this week.
 fn Heading.clear_siding(edit self) -> Int {
@@ -101,7 +137,7 @@ fn Heading.dig(
     }
 
     minutes -= minutes_a_week / rock.pace
-    @dig_metre(edit wagons)
+    @dig_metre(rock, edit wagons)
   }
 
   events.insert(0, :dug(@depth() - start))
@@ -115,16 +151,24 @@ fn Heading.obstacle(self, wagons: Int) -> Event? {
   none
 }
 
-fn Heading.dig_metre(edit self, edit wagons: Int) {
+fn Heading.dig_metre(edit self, rock: Rock, edit wagons: Int) {
   proved require wagons > 0 or @rubble < siding_loads
 
   @passage.advance()
+  @walls.expose(rock)
   if wagons > 0 {
     wagons -= 1
     @hauled += 1
   } else {
     @rubble += 1
   }
+}
+
+fn Heading.line(edit self) -> List<Event> {
+  had_fallen = @walls.has_fallen()
+  metres = @walls.line()
+  if @walls.has_fallen() { return [:worked_at_fall] }
+  if had_fallen { [:cleared_fall, :lined(metres)] } else { [:lined(metres)] }
 }
 
 fn Heading.survey(edit self) -> Event {

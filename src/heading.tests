@@ -9,7 +9,10 @@ fn Works.new(rock: Rock, is_downhill: Bool = false, seed: u32 = 1) -> Works {
   Works { heading: Heading(:west, mountain, random.new(seed)), mountain }
 }
 
-fn Works.week(edit self, order: Order) -> List<Event> { @heading.work(order, @mountain, []) }
+fn Works.week(edit self, order: Order, other: [Micrometres] = []) -> List<Event> {
+  if @heading.refusal(order) is some(reason) { fail reason }
+  @heading.work(order, @mountain, other)
+}
 
 test "the rock sets the pace" {
   (rock, metres) = each((Rock.granite, 24), (:limestone, 40), (:sandstone, 48), (:shale, 60))
@@ -39,7 +42,7 @@ test "a long haul fills the siding and stops the digging, until a quiet week cle
 
 test "digging stops on touching the other passage" {
   var works = Works(:sandstone)
-  _ = works.heading.work(:dig, works.mountain, List.filled(length - 7, 0))
+  _ = works.week(:dig, List.filled(length - 7, 0))
   expect works.heading.depth() == 7
 }
 
@@ -47,4 +50,18 @@ test "digging stops at the far side of the mountain" {
   var works = Works(:granite)
   for _ in 0..75 { _ = works.week(:dig) }
   expect works.week(:dig) == [:dug(0), :reached_daylight]
+}
+
+test "a fall stops the wagons and the digging, until three weeks of lining clear it" (seed: u32) {
+  var works = Works(:shale, seed: seed)
+  while not works.week(:dig).has(:roof_fell) {}
+  hauled = works.heading.hauled
+  for _ in 0..2 {
+    expect works.week(:line) == [:worked_at_fall]
+    expect works.week(:dig) fails :fallen
+  }
+
+  expect works.week(:line).has(:cleared_fall)
+  expect works.heading.hauled == hauled
+  expect works.week(:dig) succeeds
 }

@@ -2,6 +2,8 @@ Give two orders, west first ("dig survey", or "d s"), or one for both crews.
 Each takes a week:
   dig     Advance at the rock's pace. Each metre makes a load of rubble, and
           digging stops when the wagons and the siding can take no more.
+  line    Brick up 150 m of bad ground. Left bare, shale may fall after 4 weeks
+          and shattered rock after 2. A fall takes 3 weeks of lining to clear.
   survey  Narrow the error bounds, so that new digging can ease back to the line.
           Doubt grows ever faster between surveys, and old doubt is hard to shift.
   rest    Do nothing. The wagons clear the siding under any order.

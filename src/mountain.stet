@@ -9,13 +9,13 @@ pub table Side | title: Str {
   east         | "East"
 }
 
-// `pace` is the metres that a crew digs in a week.
-pub table Rock | title: Str       | pace: Int {
-  granite      | "granite"        | 24
-  limestone    | "limestone"      | 40
-  sandstone    | "sandstone"      | 48
-  shale        | "shale"          | 60
-  fault        | "shattered rock" | 30
+// `pace` is the metres that a crew digs in a week. Weak rock `stands` unlined for so many weeks.
+pub table Rock | title: Str       | pace: Int | stands: Int? {
+  granite      | "granite"        | 24        | none
+  limestone    | "limestone"      | 40        | none
+  sandstone    | "sandstone"      | 48        | none
+  shale        | "shale"          | 60        | 4
+  fault        | "shattered rock" | 30        | 2
 }
 
 // Metres from the west portal.

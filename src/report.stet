@@ -4,6 +4,7 @@ import ./game { Game }
 import ./heading { Heading, siding_loads }
 import ./mountain { Mountain, Side, length }
 import ./units { metre }
+import ./walls { Walls }
 import ./wording
 
 pub fn weekly(game: Game) -> List<Text> {
@@ -18,12 +19,31 @@ pub fn weekly(game: Game) -> List<Text> {
   lines + [gap(game), "Orders for west and east?"]
 }
 
-fn conditions(heading: Heading, mountain: Mountain) -> List<Text> { [digging(heading, mountain)] }
+fn conditions(heading: Heading, mountain: Mountain) -> List<Text> {
+  var lines: List<Text> = [digging(heading, mountain)]
+  if roof(heading.walls) is some(warning) { lines.push(warning) }
+  lines
+}
 
 fn digging(heading: Heading, mountain: Mountain) -> Text {
   rock = mountain.rock_at(heading.side, max(heading.depth() - 1, 0))
   "In {rock.title}, {rock.pace} m a week. Wagons take {heading.haulage()} loads, "
     + "siding holds {heading.rubble} of {siding_loads}."
+}
+
+fn roof(walls: Walls) -> Text? {
+  if walls.has_fallen() {
+    return "BLOCKED by a fall, which needs {wording.weeks(walls.fall_weeks)} of lining."
+  }
+
+  weeks = try walls.safe_weeks()
+  outlook: Text = if weeks == 0 {
+    "IT MAY FALL THIS WEEK"
+  } else {
+    "It's safe for {wording.weeks(weeks)}"
+  }
+
+  "Roof: {walls.weak_metres()} m is weak and unlined. {outlook}."
 }
 
 fn gap(game: Game) -> Text {

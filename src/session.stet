@@ -23,7 +23,12 @@ pub fn answer(edit game: Game, line: Str) -> Reply {
 }
 
 fn work(edit game: Game, orders: Orders) -> Reply {
-  news = story.news(game.play_week(orders))
+  news = story.news(game.play_week(orders)) catch refused {
+    return Reply {
+      lines: ["{refused.side.title}: {refused.reason.message}", "Give both orders again."],
+    }
+  }
+
   match game.outcome() {
     some(outcome) => Reply { lines: news + story.ending(game, outcome), is_last: true }
     none => Reply { lines: news + report.weekly(game) }

@@ -28,6 +28,10 @@ fn told(event: Event) -> Text {
     :entered(rock) => "Struck {rock.title}."
     :siding_filled => "Digging stopped early. The wagons and the siding were full."
     :reached_daylight => "Daylight! This passage has come out on the far side."
+    :lined(metres) => "Lined {metres} m."
+    :roof_fell => "THE ROOF HAS FALLEN. The crew got out, but no wagon can get in."
+    :worked_at_fall => "Timbered part of the way through the fall."
+    :cleared_fall => "The fall is cleared."
     :surveyed(before, after) => "Surveyed. The face is {wording.offset(after.offset)}, down from {wording.margin(before.offset)}."
     :rested => "Rested."
   }
