@@ -21,6 +21,9 @@ pub type Game {
   pub readonly deadline: Int,
   pub readonly weeks_worked: Int = 0,
 }
+  // Only the crew that starts from the high portal digs downhill.
+  claim @west.is_downhill == (@mountain.high_portal == :west)
+  claim @east.is_downhill == (@mountain.high_portal == :east)
 
 pub fn Game.new(seed: u32) -> Game {
   var rng = random.stream(seed, 0)

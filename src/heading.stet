@@ -5,15 +5,18 @@ import ./mountain { Mountain, Rock, Side, length }
 import ./passage { Fix, Passage, continues }
 import ./units { Micrometres }
 import ./walls { Walls }
+import ./water { flood_level, wading_level }
 
 pub const siding_loads = 30  // A metre of tunnel makes one load of rubble.
 const minutes_a_week = 6 * 24 * 60
 
-pub type Order = dig | line | survey | rest
+pub type Order = dig | line | pump | survey | rest
 
 // Why a crew can't carry out an order.
 pub table Refusal | message: Str {
   fallen          | "A roof fall blocks the rails. Order line to clear it."
+  flooded         | "Water covers the rails. Order pump, or line to stop it coming in."
+  nothing_to_pump | "There's no water at the face."
   nothing_to_line | "There's no bad ground to line."
 }
 
@@ -27,6 +30,9 @@ pub type Event =
   | roof_fell
   | worked_at_fall
   | cleared_fall
+  | waded
+  | flooded
+  | pumped
   | surveyed(before: Fix, after: Fix)
   | rested
 
@@ -37,10 +43,12 @@ pub type Heading {
   pub readonly rubble: Int = 0,  // Loads waiting in the siding.
   pub readonly hauled: Int = 0,  // Loads tipped outside.
   pub readonly walls: Walls = Walls(),
+  pub readonly water: Size = 0,  // Barrels at the face.
   rng: Rng,
 }
   // No rubble vanishes, and there's never more inside than the siding holds.
   claim @rubble + @hauled == @passage.course.size and 0 <= @rubble <= siding_loads
+  claim @is_downhill or @water == 0
   claim every method { continues(@passage.course, old @passage.course) }
 
 pub fn Heading.new(side: Side, mountain: Mountain, take rng: Rng) -> Heading {
@@ -53,6 +61,7 @@ pub fn Heading.depth(self) -> Int { @passage.course.size }
 // What keeps the wagons from the face, if anything does.
 fn Heading.blockage(self) -> Refusal? {
   if @walls.has_fallen() { return :fallen }
+  if @water >= flood_level { return :flooded }
   none
 }
 
@@ -60,6 +69,7 @@ pub fn Heading.refusal(self, order: Order) -> Refusal? {
   match order {
     :dig | :survey => @blockage()
     :line => if @walls.needs_work() { none } else { :nothing_to_line }
+    :pump => if @water > 0 { none } else { :nothing_to_pump }
     :rest => none
   }
 }
@@ -86,11 +96,13 @@ pub fn Heading.work(
   var events: List<Event> = match order {
     :dig => @dig(spare_wagons, mountain, other)
     :line => @line()
+    :pump => [:pumped]
     :survey => [@survey()]
     :rest => [:rested]
   }
 
   if @walls.weather(edit @rng, is_propped: order == :line) { events.push(:roof_fell) }
+  if @gather_water(order == :pump) { events.push(:flooded) }
   events
 }
 
@@ -103,7 +115,7 @@ pub spec fn keeps_rules(before: Heading, after: Heading, order: Order) -> Bool {
       or (after.passage.course == before.passage.course and after.hauled == before.hauled))
 }
 
-spec fn is_open(heading: Heading) -> Bool { heading.walls.fall_weeks == 0 }
+spec fn is_open(heading: Heading) -> Bool { heading.walls.fall_weeks == 0 and heading.water < 250 }
 
 // The wagons run whatever the order is. Returns how many more loads they could take this week.
 fn Heading.clear_siding(edit self) -> Int {
@@ -125,6 +137,11 @@ fn Heading.dig(
 
   start = @depth()
   var events = List<Event>(), wagons = spare_wagons, minutes = minutes_a_week
+  if @water >= wading_level {
+    minutes = minutes * 2 / 3
+    events.push(:waded)
+  }
+
   while minutes > 0 and find_joint(@passage.course, other) is none {
     if @obstacle(wagons) is some(obstacle) {
       events.push(obstacle)
@@ -175,4 +192,11 @@ fn Heading.survey(edit self) -> Event {
   before = @passage.fix
   @passage.survey(edit @rng)
   :surveyed(before, @passage.fix)
+}
+
+// Returns whether the water has just risen over the rails.
+fn Heading.gather_water(edit self, is_pumping: Bool) -> Bool {
+  before = @water
+  @water = water.after_week(before, @walls.inflow(), @is_downhill, is_pumping)
+  before < flood_level <= @water
 }

@@ -65,3 +65,28 @@ test "a fall stops the wagons and the digging, until three weeks of lining clear
   expect works.heading.hauled == hauled
   expect works.week(:dig) succeeds
 }
+
+test "water runs to a downhill face, and away from an uphill one" {
+  var downhill = Works(:limestone, true), uphill = Works(:limestone)
+  for barrels in [0, 40, 120] {
+    expect downhill.week(:dig) == uphill.week(:dig)
+    expect downhill.heading.water == barrels and uphill.heading.water == 0
+  }
+
+  expect downhill.week(:dig) == [:dug(27), :waded]
+  expect uphill.week(:pump) fails :nothing_to_pump
+}
+
+test "a flood stops the digging until it's pumped out, and lining keeps it out" {
+  var works = Works(:limestone, true)
+  while not works.week(:dig).has(:flooded) {}
+  expect works.heading.haulage() == 0
+  expect works.week(each(:dig, :survey)) fails :flooded
+
+  while works.heading.walls.needs_work() { _ = works.week(:line) }
+  expect works.week(:dig) fails :flooded
+  _ = works.week(:pump)
+  _ = works.week(:rest)
+  expect works.heading.water == 0
+  expect works.week(:dig) == [:dug(40)]
+}

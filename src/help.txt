@@ -4,6 +4,9 @@ Each takes a week:
           digging stops when the wagons and the siding can take no more.
   line    Brick up 150 m of bad ground. Left bare, shale may fall after 4 weeks
           and shattered rock after 2. A fall takes 3 weeks of lining to clear.
+          Lining also seals out the water of limestone and shattered rock.
+  pump    Lift 400 barrels from a low face, in place of the usual 40 a week.
+          100 barrels slow the digging, and 250 stop the wagons.
   survey  Narrow the error bounds, so that new digging can ease back to the line.
           Doubt grows ever faster between surveys, and old doubt is hard to shift.
   rest    Do nothing. The wagons clear the siding under any order.

@@ -10,12 +10,13 @@ pub table Side | title: Str {
 }
 
 // `pace` is the metres that a crew digs in a week. Weak rock `stands` unlined for so many weeks.
-pub table Rock | title: Str       | pace: Int | stands: Int? {
-  granite      | "granite"        | 24        | none
-  limestone    | "limestone"      | 40        | none
-  sandstone    | "sandstone"      | 48        | none
-  shale        | "shale"          | 60        | 4
-  fault        | "shattered rock" | 30        | 2
+// Each unlined metre `leaks` so many barrels of water a week.
+pub table Rock | title: Str       | pace: Int | stands: Int? | leaks: Int {
+  granite      | "granite"        | 24        | none         | 0
+  limestone    | "limestone"      | 40        | none         | 1
+  sandstone    | "sandstone"      | 48        | none         | 0
+  shale        | "shale"          | 60        | 4            | 0
+  fault        | "shattered rock" | 30        | 2            | 3
 }
 
 // Metres from the west portal.

@@ -5,6 +5,7 @@ import ./heading { Heading, siding_loads }
 import ./mountain { Mountain, Side, length }
 import ./units { metre }
 import ./walls { Walls }
+import ./water { flood_level, wading_level }
 import ./wording
 
 pub fn weekly(game: Game) -> List<Text> {
@@ -22,6 +23,7 @@ pub fn weekly(game: Game) -> List<Text> {
 fn conditions(heading: Heading, mountain: Mountain) -> List<Text> {
   var lines: List<Text> = [digging(heading, mountain)]
   if roof(heading.walls) is some(warning) { lines.push(warning) }
+  if seepage(heading) is some(warning) { lines.push(warning) }
   lines
 }
 
@@ -44,6 +46,21 @@ fn roof(walls: Walls) -> Text? {
   }
 
   "Roof: {walls.weak_metres()} m is weak and unlined. {outlook}."
+}
+
+fn seepage(heading: Heading) -> Text? {
+  inflow = heading.walls.inflow()
+  if inflow == 0 and heading.water == 0 { return none }
+  if not heading.is_downhill {
+    return "Water: {inflow} barrels a week, all running out of the portal."
+  }
+
+  "Water: {heading.water} barrels at the face, {inflow} a week coming in. {water_outlook(heading.water)}"
+}
+
+fn water_outlook(barrels: Int) -> Text {
+  if barrels >= flood_level { return "FLOODED." }
+  if barrels >= wading_level { "Floods at {flood_level}." } else { "Slows at {wading_level}." }
 }
 
 fn gap(game: Game) -> Text {

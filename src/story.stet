@@ -8,11 +8,14 @@ import ./units { decimetre, metre }
 import ./wording
 
 pub fn commission(game: Game, seed: u32) -> List<Text> {
+  high = game.mountain.high_portal
+  height = game.mountain.portal_height(high)
   [
     "MEETING UNDER THE MOUNTAIN (mountain {seed})",
     "",
     "The railway wants {length} m of tunnel in {game.deadline} weeks. You have a crew at each end.",
     "Their passages are only {width / metre} m wide, and neither runs quite where its crew thinks.",
+    "The {high.name} portal is {height} m higher, so water will run down to that crew's face.",
     "",
     "Each week, give an order for each crew, west first: \"dig survey\". Or type help.",
   ]
@@ -32,6 +35,9 @@ fn told(event: Event) -> Text {
     :roof_fell => "THE ROOF HAS FALLEN. The crew got out, but no wagon can get in."
     :worked_at_fall => "Timbered part of the way through the fall."
     :cleared_fall => "The fall is cleared."
+    :waded => "Wading cost a third of the week."
+    :flooded => "THE WATER IS OVER THE RAILS. No wagon can reach the face."
+    :pumped => "All hands worked the pumps."
     :surveyed(before, after) => "Surveyed. The face is {wording.offset(after.offset)}, down from {wording.margin(before.offset)}."
     :rested => "Rested."
   }

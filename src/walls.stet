@@ -1,4 +1,4 @@
-// The bad ground that a heading has opened and not yet lined.
+// The weak or wet ground that a heading has opened and not yet lined.
 import random { Rng }
 import ./mountain { Rock }
 
@@ -15,7 +15,7 @@ pub type Walls {
 pub fn Walls.new() -> Walls { Walls {} }
 
 pub fn Walls.expose(edit self, rock: Rock) {
-  if rock.stands is not none { @bare.push(BareMetre { rock }) }
+  if rock.stands is not none or rock.leaks > 0 { @bare.push(BareMetre { rock }) }
 }
 
 pub fn Walls.has_fallen(self) -> Bool { @fall_weeks > 0 }
@@ -23,6 +23,9 @@ pub fn Walls.has_fallen(self) -> Bool { @fall_weeks > 0 }
 pub fn Walls.needs_work(self) -> Bool { @has_fallen() or not @bare.is_empty() }
 
 pub fn Walls.weak_metres(self) -> Int { @bare.count(metre => metre.rock.stands is not none) }
+
+// Barrels a week.
+pub fn Walls.inflow(self) -> Int { @bare.sum(metre => metre.rock.leaks) }
 
 // How many more weeks the roof is sure to stand, or none if it always will.
 pub fn Walls.safe_weeks(self) -> Int? { @bare.filter_map(metre => metre.safe_weeks()).min() }

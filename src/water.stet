@@ -1,0 +1,14 @@
+// The water that stands at a face, in barrels.
+pub const wading_level = 100
+pub const flood_level = 250  // This covers the rails.
+
+const standing_pump = 40  // Barrels a week, under any order.
+const all_hands_pump = 400
+
+// The water at a face after a week's `inflow`. All of it runs downhill, which is toward the face
+// or else out of the portal.
+pub fn after_week(standing: Size, inflow: Size, is_downhill: Bool, is_pumping: Bool) -> Size {
+  if not is_downhill { return 0 }
+  pumped = if is_pumping { all_hands_pump } else { standing_pump }
+  max(standing + inflow - pumped, 0)
+}
