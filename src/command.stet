@@ -6,6 +6,7 @@ pub type Command = work(Orders) | report | help | quit
 
 pub table Mistake | message: Str {
   unknown         | "Give an order for each crew, west first, as in \"dig survey\", or type help."
+  ambiguous       | "Type pr to probe, or pu to pump."
 }
 
 pub fn parse(line: Str) -> Command {
@@ -23,6 +24,7 @@ pub fn parse(line: Str) -> Command {
 fn parse_order(word: Str) -> Order {
   match Order.all.filter(order => order.name.starts_with(word)) {
     [order] => order
-    else => fail Mistake.unknown
+    [] => fail Mistake.unknown
+    else => fail Mistake.ambiguous
   }
 }

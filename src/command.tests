@@ -10,4 +10,5 @@ test "a single order is for both crews" {
 
 test "anything else is a mistake" {
   expect parse(each("blast", "dig blast", "digs", "dig dig dig", "é")) fails :unknown
+  expect parse("d p") fails :ambiguous
 }

@@ -1,16 +1,18 @@
 // One crew's end of the works, and what a week's order does there.
 import random { Rng }
 import ./meeting { find_joint }
-import ./mountain { Mountain, Rock, Side, length }
+import ./mountain { Band, Mountain, Rock, Side, length }
 import ./passage { Fix, Passage, continues }
 import ./units { Micrometres }
 import ./walls { Walls }
 import ./water { flood_level, wading_level }
 
 pub const siding_loads = 30  // A metre of tunnel makes one load of rubble.
+const probe_reach = 250
+const inrush_barrels = 300
 const minutes_a_week = 6 * 24 * 60
 
-pub type Order = dig | line | pump | survey | rest
+pub type Order = dig | probe | line | pump | survey | rest
 
 // Why a crew can't carry out an order.
 pub table Refusal | message: Str {
@@ -26,6 +28,8 @@ pub type Event =
   | entered(Rock)
   | siding_filled
   | reached_daylight
+  | burst
+  | probed(List<Band>)
   | lined(Int)
   | roof_fell
   | worked_at_fall
@@ -43,7 +47,8 @@ pub type Heading {
   pub readonly rubble: Int = 0,  // Loads waiting in the siding.
   pub readonly hauled: Int = 0,  // Loads tipped outside.
   pub readonly walls: Walls = Walls(),
-  pub readonly water: Size = 0,  // Barrels at the face.
+  pub readonly water: Size = 0,     // Barrels at the face.
+  pub readonly probed_to: Int = 0,  // The depth that the last probe reached.
   rng: Rng,
 }
   // No rubble vanishes, and there's never more inside than the siding holds.
@@ -67,7 +72,7 @@ fn Heading.blockage(self) -> Refusal? {
 
 pub fn Heading.refusal(self, order: Order) -> Refusal? {
   match order {
-    :dig | :survey => @blockage()
+    :dig | :probe | :survey => @blockage()
     :line => if @walls.needs_work() { none } else { :nothing_to_line }
     :pump => if @water > 0 { none } else { :nothing_to_pump }
     :rest => none
@@ -95,6 +100,7 @@ pub fn Heading.work(
   spare_wagons = @clear_siding()
   var events: List<Event> = match order {
     :dig => @dig(spare_wagons, mountain, other)
+    :probe => [@probe(mountain)]
     :line => @line()
     :pump => [:pumped]
     :survey => [@survey()]
@@ -102,7 +108,8 @@ pub fn Heading.work(
   }
 
   if @walls.weather(edit @rng, is_propped: order == :line) { events.push(:roof_fell) }
-  if @gather_water(order == :pump) { events.push(:flooded) }
+  inrush = if events.has(:burst) { inrush_barrels } else { 0 }
+  if @gather_water(inrush, order == :pump) { events.push(:flooded) }
   events
 }
 
@@ -149,12 +156,18 @@ fn Heading.dig(
     }
 
     rock = mountain.rock_at(@side, @depth())
-    if @depth() == 0 or rock != mountain.rock_at(@side, @depth() - 1) {
-      events.push(:entered(rock))
-    }
-
+    is_new_band = @depth() == 0 or rock != mountain.rock_at(@side, @depth() - 1)
+    is_probed = @depth() < @probed_to
     minutes -= minutes_a_week / rock.pace
     @dig_metre(rock, edit wagons)
+    if is_new_band { events.push(:entered(rock)) }
+
+    // A probe hole lets off a fault's pressure. Without one, it all comes through the face.
+    if is_new_band and rock == :fault and not is_probed {
+      @walls.fall()
+      events.push(:burst)
+      break
+    }
   }
 
   events.insert(0, :dug(@depth() - start))
@@ -181,6 +194,11 @@ fn Heading.dig_metre(edit self, rock: Rock, edit wagons: Int) {
   }
 }
 
+fn Heading.probe(edit self, mountain: Mountain) -> Event {
+  @probed_to = min(@depth() + probe_reach, length)
+  :probed(mountain.core(@side, @depth(), @probed_to))
+}
+
 fn Heading.line(edit self) -> List<Event> {
   had_fallen = @walls.has_fallen()
   metres = @walls.line()
@@ -195,8 +213,8 @@ fn Heading.survey(edit self) -> Event {
 }
 
 // Returns whether the water has just risen over the rails.
-fn Heading.gather_water(edit self, is_pumping: Bool) -> Bool {
+fn Heading.gather_water(edit self, inrush: Size, is_pumping: Bool) -> Bool {
   before = @water
-  @water = water.after_week(before, @walls.inflow(), @is_downhill, is_pumping)
+  @water = water.after_week(before, @walls.inflow() + inrush, @is_downhill, is_pumping)
   before < flood_level <= @water
 }

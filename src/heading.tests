@@ -90,3 +90,32 @@ test "a flood stops the digging until it's pumped out, and lining keeps it out" 
   expect works.heading.water == 0
   expect works.week(:dig) == [:dug(40)]
 }
+
+fn works_with_fault(from: Int) -> Works {
+  var works = Works(:sandstone, true)
+  for at in from..from + 30 { works.mountain.rocks[at] = :fault }
+  works
+}
+
+test "an unprobed fault brings down the roof, and floods a low face" {
+  var works = works_with_fault(10)
+  expect works.week(:dig) == [:dug(11), :entered(:sandstone), :entered(:fault), :burst, :flooded]
+  expect works.week(each(:dig, :probe)) fails :fallen
+}
+
+test "a probe shows the bands ahead" {
+  var works = works_with_fault(10)
+  core: List<Band> = [
+    Band { rock: :sandstone, metres: 10 },
+    Band { rock: :fault, metres: 30 },
+    Band { rock: :sandstone, metres: 210 },
+  ]
+  expect works.week(:probe) == [:probed(core)]
+}
+
+test "a probe tames a fault only if it reaches it" {
+  (from, bursts) = each((249, false), (250, true))
+  var works = works_with_fault(from), events = works.week(:probe)
+  while not events.has(:entered(:fault)) { events = works.week(:dig) }
+  expect events.has(:burst) == bursts
+}

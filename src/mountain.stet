@@ -19,6 +19,8 @@ pub table Rock | title: Str       | pace: Int | stands: Int? | leaks: Int {
   fault        | "shattered rock" | 30        | 2            | 3
 }
 
+pub data Band { rock: Rock, metres: Int }
+
 // Metres from the west portal.
 pub data Stretch { from: Int, to: Int }
 
@@ -64,6 +66,18 @@ pub fn Mountain.rock_at(self, side: Side, depth: Int) -> Rock {
     :west => @rocks[depth]
     :east => @rocks[length - 1 - depth]
   }
+}
+
+// The bands that lie between two depths from a portal, nearest first.
+pub fn Mountain.core(self, side: Side, from: Int, to: Int) -> List<Band> {
+  var core = List<Band>()
+  for depth in from..to {
+    rock = @rock_at(side, depth)
+    if core.last()?.rock != rock { core.push(Band { rock, metres: 0 }) }
+    core[core.size - 1].metres += 1
+  }
+
+  core
 }
 
 // Metres above the low portal.

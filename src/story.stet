@@ -2,7 +2,7 @@
 import ./game { Game, News, Outcome }
 import ./heading { Event }
 import ./meeting { Joint, width }
-import ./mountain { length }
+import ./mountain { Band, Stretch, length }
 import ./passage { face_offset }
 import ./units { decimetre, metre }
 import ./wording
@@ -16,9 +16,14 @@ pub fn commission(game: Game, seed: u32) -> List<Text> {
     "The railway wants {length} m of tunnel in {game.deadline} weeks. You have a crew at each end.",
     "Their passages are only {width / metre} m wide, and neither runs quite where its crew thinks.",
     "The {high.name} portal is {height} m higher, so water will run down to that crew's face.",
-    "",
-    "Each week, give an order for each crew, west first: \"dig survey\". Or type help.",
+    "The geologist suspects faults, and begs you to probe before you dig:",
   ]
+    + game.mountain.suspected_faults.map(suspicion)
+    + ["", "Each week, give an order for each crew, west first: \"dig survey\". Or type help."]
+}
+
+fn suspicion(stretch: Stretch) -> Text {
+  "  {stretch.from} to {stretch.to} m from the west ({length - stretch.to} to {length - stretch.from} m from the east)"
 }
 
 pub fn news(news: News) -> List<Text> {
@@ -31,6 +36,8 @@ fn told(event: Event) -> Text {
     :entered(rock) => "Struck {rock.title}."
     :siding_filled => "Digging stopped early. The wagons and the siding were full."
     :reached_daylight => "Daylight! This passage has come out on the far side."
+    :burst => "THE FAULT BURSTS IN, with mud and water. The crew got out just in time."
+    :probed(core) => "Probe: {core_log(core)}."
     :lined(metres) => "Lined {metres} m."
     :roof_fell => "THE ROOF HAS FALLEN. The crew got out, but no wagon can get in."
     :worked_at_fall => "Timbered part of the way through the fall."
@@ -41,6 +48,11 @@ fn told(event: Event) -> Text {
     :surveyed(before, after) => "Surveyed. The face is {wording.offset(after.offset)}, down from {wording.margin(before.offset)}."
     :rested => "Rested."
   }
+}
+
+fn core_log(core: [Band]) -> Text {
+  if core.is_empty() { return "open air" }
+  core.map(band => "{band.metres} m {band.rock.title}").join(", ")
 }
 
 pub fn ending(game: Game, outcome: Outcome) -> List<Text> {
