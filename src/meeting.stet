@@ -1,5 +1,6 @@
-// Whether the two real passages touch. Each is given as its course, from its own portal.
+// How the two real passages lie to each other. Each is given as its course, from its own portal.
 import ./mountain { length }
+import ./passage { face_offset }
 import ./units { Micrometres, metre }
 
 pub const width = 3 * metre
@@ -49,4 +50,11 @@ fn step_at(depth: Int, offset: Micrometres, east: [Micrometres]) -> Micrometres?
   }
 
   none
+}
+
+// How far north of this passage's face the other passage is: its face if that's still ahead, and
+// otherwise the part of it that's abreast.
+pub fn separation(course: [Micrometres], other: [Micrometres]) -> Micrometres {
+  reach = min(other.size, length - course.size)
+  face_offset(other[..reach]) - face_offset(course)
 }

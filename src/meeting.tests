@@ -19,3 +19,9 @@ test "a face can break into the side of the other passage" {
   west = straight(999, 5 * metre) + [3 * metre]
   expect find_joint(west, straight(1000)) == Joint { at: 1000, step: 3 * metre }
 }
+
+test "once the faces have passed, separation is from the passage alongside" {
+  east = straight(850, 5 * metre) + straight(50, 9 * metre)
+  expect separation(straight(800, metre), east) == 8 * metre
+  expect separation(straight(1000, metre), east) == 4 * metre
+}

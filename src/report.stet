@@ -2,6 +2,7 @@
 import ./estimate { Estimate }
 import ./game { Game }
 import ./heading { Heading, siding_loads }
+import ./hearing { Hammers, listen }
 import ./mountain { Mountain, Side, length }
 import ./units { metre }
 import ./walls { Walls }
@@ -17,7 +18,12 @@ pub fn weekly(game: Game) -> List<Text> {
     for condition in conditions(heading, game.mountain) { lines.push("      {condition}") }
   }
 
-  lines + [gap(game), "Orders for west and east?"]
+  lines.push(gap(game))
+  if listen(game.west.passage.course, game.east.passage.course) is some(heard) {
+    lines.append(hammers(heard))
+  }
+
+  lines + ["Orders for west and east?"]
 }
 
 fn conditions(heading: Heading, mountain: Mountain) -> List<Text> {
@@ -72,4 +78,15 @@ fn gap(game: Game) -> Text {
   }
 
   "Left to dig: {wording.distance(left)}."
+}
+
+fn hammers(heard: Hammers) -> List<Text> {
+  direction: Text = match heard.bearing {
+    some(bearing) => "West hears them to the {bearing.name}, East to the {bearing.opposite().name}."
+    none => "Straight ahead, as near as the ear can tell."
+  }
+
+  sound = "HAMMERS, {heard.loudness.name}. {direction}"
+  if not heard.have_passed { return [sound] }
+  [sound, "The sound comes through the side wall. THE CREWS HAVE PASSED EACH OTHER."]
 }

@@ -1,0 +1,51 @@
+// What the crews hear when they hammer signals to each other at the end of a week.
+import ./meeting { separation }
+import ./mountain { length }
+import ./units { Micrometres, metre }
+
+const earshot = 120 * metre
+
+pub type Loudness = faint | clear | loud
+pub type Bearing = north | south
+
+pub data Hammers {
+  loudness: Loudness,
+  bearing: Bearing?,  // Where the west crew hears the east. None if the ear can't tell.
+  have_passed: Bool,
+}
+
+pub fn listen(west: [Micrometres], east: [Micrometres]) -> Hammers? {
+  spec rock_between = max(length - west.size - east.size, 0) * metre
+  spec aside = separation(west, east)
+  claim (result is none)
+    == (rock_between * rock_between + aside * aside > 120 * metre * 120 * metre)
+  claim if result is some(heard) {
+    heard.have_passed == (west.size + east.size > length)
+      and (heard.bearing != :north or aside > 0)
+      and (heard.bearing != :south or aside < 0)
+  }
+
+  gap = length - west.size - east.size
+  ahead = max(gap, 0) * metre
+  north = separation(west, east)
+  range_squared = ahead * ahead + north * north
+  if range_squared > earshot * earshot { return none }
+
+  // The more rock there is ahead, the harder it is to tell which side a sound is on.
+  blur = metre + ahead / 40
+  Hammers {
+    loudness: loudness(range_squared.isqrt() / metre),
+    bearing: if north > blur { :north } else if north < -blur { :south } else { none },
+    have_passed: gap < 0,
+  }
+}
+
+table loudness(metres: Int) -> Loudness {
+  0..=39  => :loud
+  40..=79 => :clear
+  else    => :faint
+}
+
+pub fn Bearing.opposite(self) -> Bearing {
+  if self == :north { :south } else { :north }
+}
