@@ -1,12 +1,17 @@
 // Reads a line that the player typed.
 import ./game { Orders }
 import ./heading { Order }
+import ./mountain { Side }
+import ./units { Micrometres, metre }
 
-pub type Command = work(Orders) | report | help | quit
+const max_shift = 100 * metre  // As far as a passage could turn in the whole mountain.
+
+pub type Command = work(Orders) | steer(Side, north: Micrometres?) | report | help | quit
 
 pub table Mistake | message: Str {
   unknown         | "Give an order for each crew, west first, as in \"dig survey\", or type help."
   ambiguous       | "Type pr to probe, or pu to pump."
+  bad_steer       | "Steer as in \"steer west 2.5 north\", by up to 100 m, or \"steer west plan\"."
 }
 
 pub fn parse(line: Str) -> Command {
@@ -15,6 +20,9 @@ pub fn parse(line: Str) -> Command {
     [] | ["report"] => :report
     ["help"] | ["?"] => :help
     ["quit"] | ["q"] => :quit
+    ["steer", side, "plan"] => :steer(parse_side(side), none)
+    ["steer", side, amount, bearing] => :steer(parse_side(side), parse_shift(amount, bearing))
+    ["steer", ..] => fail Mistake.bad_steer
     [both] => :work(Orders { west: parse_order(both), east: parse_order(both) })
     [west, east] => :work(Orders { west: parse_order(west), east: parse_order(east) })
     else => fail Mistake.unknown
@@ -27,4 +35,16 @@ fn parse_order(word: Str) -> Order {
     [] => fail Mistake.unknown
     else => fail Mistake.ambiguous
   }
+}
+
+fn parse_side(word: Str) -> Side {
+  Side.all.first_where(side => side.name.starts_with(word)) else fail Mistake.bad_steer
+}
+
+fn parse_shift(amount: Str, bearing: Str) -> Micrometres {
+  metres = amount.to_float() else fail Mistake.bad_steer
+  shift = (metres * F64(metre)).round().to_int(0, max_shift) else fail Mistake.bad_steer
+  if "north".starts_with(bearing) { return shift }
+  if "south".starts_with(bearing) { return -shift }
+  fail Mistake.bad_steer
 }

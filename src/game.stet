@@ -3,7 +3,7 @@ import random
 import ./heading { Event, Heading, Order, Refusal, keeps_rules }
 import ./meeting { Joint, find_joint, touch }
 import ./mountain { Mountain, Rock, Side, length }
-import ./units { decimetre }
+import ./units { Micrometres, decimetre }
 
 const spare_weeks = 10  // What the company allows for everything but digging.
 
@@ -77,6 +77,16 @@ pub fn Game.play_week(edit self, orders: Orders) -> News {
   west = @west.work(orders.west, @mountain, @east.passage.course)
   if @joint() is not none { return News { west, east: [] } }
   News { west, east: @east.work(orders.east, @mountain, @west.passage.course) }
+}
+
+pub fn Game.steer(edit self, side: Side, north: Micrometres?) {
+  claim @west.passage.course == old @west.passage.course
+  claim @east.passage.course == old @east.passage.course
+
+  match side {
+    :west => @west.steer(north)
+    :east => @east.steer(north)
+  }
 }
 
 // In pounds.

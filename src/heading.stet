@@ -1,6 +1,6 @@
 // One crew's end of the works, and what a week's order does there.
 import random { Rng }
-import ./meeting { find_joint }
+import ./meeting { find_joint, separation }
 import ./mountain { Band, Mountain, Rock, Side, length }
 import ./passage { Fix, Passage, continues }
 import ./units { Micrometres }
@@ -30,6 +30,7 @@ pub type Event =
   | reached_daylight
   | burst
   | probed(List<Band>)
+  | found_passage(north: Micrometres)
   | lined(Int)
   | roof_fell
   | worked_at_fall
@@ -62,6 +63,8 @@ pub fn Heading.new(side: Side, mountain: Mountain, take rng: Rng) -> Heading {
 }
 
 pub fn Heading.depth(self) -> Int { @passage.course.size }
+
+pub fn Heading.steer(edit self, north: Micrometres?) { @passage.steer(north) }
 
 // What keeps the wagons from the face, if anything does.
 fn Heading.blockage(self) -> Refusal? {
@@ -100,7 +103,7 @@ pub fn Heading.work(
   spare_wagons = @clear_siding()
   var events: List<Event> = match order {
     :dig => @dig(spare_wagons, mountain, other)
-    :probe => [@probe(mountain)]
+    :probe => @probe(mountain, other)
     :line => @line()
     :pump => [:pumped]
     :survey => [@survey()]
@@ -194,9 +197,14 @@ fn Heading.dig_metre(edit self, rock: Rock, edit wagons: Int) {
   }
 }
 
-fn Heading.probe(edit self, mountain: Mountain) -> Event {
+fn Heading.probe(edit self, mountain: Mountain, other: [Micrometres]) -> List<Event> {
   @probed_to = min(@depth() + probe_reach, length)
-  :probed(mountain.core(@side, @depth(), @probed_to))
+  var events: List<Event> = [:probed(mountain.core(@side, @depth(), @probed_to))]
+  if @depth() + other.size >= length {
+    events.push(:found_passage(separation(@passage.course, other)))
+  }
+
+  events
 }
 
 fn Heading.line(edit self) -> List<Event> {

@@ -119,3 +119,9 @@ test "a probe tames a fault only if it reaches it" {
   while not events.has(:entered(:fault)) { events = works.week(:dig) }
   expect events.has(:burst) == bursts
 }
+
+test "a probe finds the other passage only when it's alongside" {
+  var works = Works(:granite)
+  expect works.week(:probe, List.filled(length - 1, -7_000_000)).size == 1
+  expect works.week(:probe, List.filled(length, -7_000_000)).has(:found_passage(-7_000_000))
+}

@@ -3,7 +3,8 @@ Each takes a week:
   dig     Advance at the rock's pace. Each metre makes a load of rubble, and
           digging stops when the wagons and the siding can take no more.
   probe   Drill 250 m ahead, to see the rock and tame any fault. An unprobed
-          fault bursts in and brings the roof down.
+          fault bursts in and brings the roof down. If the crews have passed,
+          a probe also finds the other passage.
   line    Brick up 150 m of bad ground. Left bare, shale may fall after 4 weeks
           and shattered rock after 2. A fall takes 3 weeks of lining to clear.
           Lining also seals out the water of limestone and shattered rock.
@@ -13,4 +14,7 @@ Each takes a week:
           Doubt grows ever faster between surveys, and old doubt is hard to shift.
   rest    Do nothing. The wagons clear the siding under any order.
 These take no time:
+  steer west 2.5 north
+          Aim 2.5 m north of where that face is thought to be. A passage can
+          turn 1 m in 20. "steer west plan" aims for the planned line again.
   report, help, quit

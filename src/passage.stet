@@ -76,6 +76,12 @@ pub fn Passage.advance(edit self) {
   }
 }
 
+// Aims for a line that's this far north of where the face is believed to be, or with none, for the
+// planned line.
+pub fn Passage.steer(edit self, north: Micrometres?) {
+  @aim = if north is some(shift) { @fix.offset.value + shift } else { 0 }
+}
+
 // Measures where the face is, and sets new sights for the digging to come.
 pub fn Passage.survey(edit self, edit rng: Rng) {
   claim @course == old @course

@@ -37,3 +37,16 @@ test "surveys along the way leave less doubt than as many at the end" {
 
   expect steady.fix.offset.margin < late.fix.offset.margin * 2 / 3
 }
+
+test "steering bends new digging by one metre in twenty" {
+  var passage = Passage { sights: Sights { skew: 0, skew_margin: 0, drift: 0, chain_error: 0 } }
+  passage.steer(-3 * metre)
+  passage.dig(20)
+  expect face_offset(passage.course) == -metre
+  passage.steer(-3 * metre)
+  passage.dig(100)
+  expect face_offset(passage.course) == -4 * metre
+  passage.steer(none)
+  passage.dig(80)
+  expect face_offset(passage.course) == 0
+}

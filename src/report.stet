@@ -4,7 +4,7 @@ import ./game { Game }
 import ./heading { Heading, siding_loads }
 import ./hearing { Hammers, listen }
 import ./mountain { Mountain, Side, length }
-import ./units { metre }
+import ./units { Micrometres, metre }
 import ./walls { Walls }
 import ./water { flood_level, wading_level }
 import ./wording
@@ -30,7 +30,13 @@ fn conditions(heading: Heading, mountain: Mountain) -> List<Text> {
   var lines: List<Text> = [digging(heading, mountain)]
   if roof(heading.walls) is some(warning) { lines.push(warning) }
   if seepage(heading) is some(warning) { lines.push(warning) }
+  if heading.passage.aim != 0 { lines.push(steering(heading.passage.aim)) }
   lines
+}
+
+pub fn steering(aim: Micrometres) -> Text {
+  if aim == 0 { return "Steering for the planned line." }
+  "Steering for {wording.sideways(aim)} of the line."
 }
 
 fn digging(heading: Heading, mountain: Mountain) -> Text {

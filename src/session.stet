@@ -16,6 +16,10 @@ pub fn answer(edit game: Game, line: Str) -> Reply {
   asked = command.parse(line) catch mistake { return Reply { lines: [mistake.message] } }
   match asked {
     :work(orders) => work(edit game, orders)
+    :steer(side, north) => {
+      game.steer(side, north)
+      Reply { lines: ["{side.title}: {report.steering(game.heading(side).passage.aim)}"] }
+    }
     :report => Reply { lines: report.weekly(game) }
     :help => Reply { lines: help.lines().map(text => "{text}") }
     :quit => Reply { lines: ["You leave the mountain to someone else."], is_last: true }

@@ -38,6 +38,8 @@ fn told(event: Event) -> Text {
     :reached_daylight => "Daylight! This passage has come out on the far side."
     :burst => "THE FAULT BURSTS IN, with mud and water. The crew got out just in time."
     :probed(core) => "Probe: {core_log(core)}."
+    :found_passage(north) =>
+      "A side hole finds the other passage! Its centre is {wording.sideways(north)} of ours."
     :lined(metres) => "Lined {metres} m."
     :roof_fell => "THE ROOF HAS FALLEN. The crew got out, but no wagon can get in."
     :worked_at_fall => "Timbered part of the way through the fall."

@@ -10,6 +10,12 @@ fn tenths(count: Int) -> Text {
 // Drops what's less than a tenth of a metre.
 pub fn metres(size: Micrometres) -> Text { "{tenths(size / decimetre)} m" }
 
+pub fn sideways(north: Micrometres) -> Text { "{metres(north.abs())} {direction(north)}" }
+
+fn direction(north: Int) -> Str {
+  if north < 0 { "south" } else { "north" }
+}
+
 pub fn margin(estimate: Estimate) -> Text { "±{tenths(estimate.stated().margin)}" }
 
 pub fn distance(estimate: Estimate) -> Text {
@@ -19,8 +25,7 @@ pub fn distance(estimate: Estimate) -> Text {
 pub fn offset(estimate: Estimate) -> Text {
   north = estimate.stated().value
   if north == 0 { return "on the line ({margin(estimate)})" }
-  direction = if north > 0 { "north" } else { "south" }
-  "{tenths(north.abs())} m {direction} of the line ({margin(estimate)})"
+  "{tenths(north.abs())} m {direction(north)} of the line ({margin(estimate)})"
 }
 
 pub fn weeks(count: Int) -> Text { count.with_noun("week", "weeks") }
