@@ -96,7 +96,7 @@ pub fn Game.fee(self, joint: Joint) -> Fee {
   Fee {
     contract: 10_000,
     early_bonus: 1000 * (@deadline - @weeks_worked),
-    step_penalty: 150 * (joint.step / decimetre),
+    step_penalty: 200 * (joint.step / decimetre),
     waste_penalty: 3 * @overlap(),
   }
 }

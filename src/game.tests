@@ -1,3 +1,6 @@
+import ./engineer { Engineer }
+import ./units { metre }
+
 const both_dig = Orders { west: :dig, east: :dig }
 
 fn sandstone_game(seed: u32) -> Game {
@@ -46,4 +49,22 @@ test "if one crew refuses its order, the other doesn't work either" {
   }
 
   expect game.weeks_worked == 0 and game.west.depth() == 0
+}
+
+// Out of the first 40 mountains.
+fn wins(player: Engineer) -> Int {
+  games = List.filled_by(40, seed => player.play(u32(seed)))
+  games.count(game => game.outcome() is some(:breakthrough(_)))
+}
+
+test "a careful engineer nearly always wins" { expect wins(Engineer {}) >= 38 }
+
+test "neglecting any job, or surveying all the time, usually loses" {
+  player = each(
+    Engineer { doubt_allowed: 1000 * metre },
+    Engineer { doubt_allowed: metre },
+    Engineer { probes: false },
+    Engineer { lines: false },
+  )
+  expect wins(player) < 20
 }

@@ -12,6 +12,7 @@ Each takes a week:
           100 barrels slow the digging, and 250 stop the wagons.
   survey  Narrow the error bounds, so that new digging can ease back to the line.
           Doubt grows ever faster between surveys, and old doubt is hard to shift.
+          Try two or three for each crew, the last with 300 m left to dig.
   rest    Do nothing. The wagons clear the siding under any order.
 These take no time:
   steer west 2.5 north

@@ -7,7 +7,7 @@ import ./units { Micrometres, metre, millimetre }
 // These are for each metre dug.
 const max_turn = 50 * millimetre
 const max_chain_error = 8 * millimetre
-const max_drift: Micrometres = 60
+const max_drift: Micrometres = 90
 
 // Where the survey books put a face.
 pub data Fix { distance: Estimate = Estimate {}, offset: Estimate = Estimate {} }

@@ -10,13 +10,13 @@ test "errors grow unseen, and faster than the tunnel does" {
   expect face_offset(passage.course) == 2_406_000
   passage.dig(400)
   expect face_offset(passage.course) == 9_612_000
-  expect passage.fix.offset == Estimate { value: 0, margin: 19_224_000 }
+  expect passage.fix.offset == Estimate { value: 0, margin: 28_836_000 }
 }
 
 test "after a survey, new digging eases back to the planned line" (seed: u32) {
   var rng = random.new(seed)
-  var passage = Passage { sights: Sights { skew: 0, skew_margin: 0, drift: 60, chain_error: 0 } }
-  passage.dig(500)
+  var passage = Passage { sights: Sights { skew: 0, skew_margin: 0, drift: 90, chain_error: 0 } }
+  passage.dig(410)
   passage.survey(edit rng)
   passage.dig(10)
   expect face_offset(passage.course) > 6 * metre
