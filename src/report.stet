@@ -1,4 +1,5 @@
 // The report that opens each week. It gives only what the crews could know.
+import ./charts
 import ./estimate { Estimate }
 import ./game { Game }
 import ./heading { Heading, siding_loads }
@@ -11,6 +12,7 @@ import ./wording
 
 pub fn weekly(game: Game) -> List<Text> {
   var lines: List<Text> = ["", "== Week {game.weeks_worked + 1} of {game.deadline} =="]
+  lines.push(charts.section(game))
   for side in Side.all {
     heading = game.heading(side)
     fix = heading.passage.fix

@@ -1,4 +1,5 @@
 // Answers each of the player's lines.
+import ./charts
 import ./command
 import ./game { Game, Orders }
 import ./report
@@ -9,7 +10,7 @@ const help: Str = embed "help.txt"
 pub data Reply { lines: List<Text>, is_last: Bool = false }
 
 pub fn opening(game: Game, seed: u32) -> List<Text> {
-  story.commission(game, seed) + report.weekly(game)
+  story.commission(game, seed) + charts.section_key() + report.weekly(game)
 }
 
 pub fn answer(edit game: Game, line: Str) -> Reply {
@@ -21,7 +22,7 @@ pub fn answer(edit game: Game, line: Str) -> Reply {
       Reply { lines: ["{side.title}: {report.steering(game.heading(side).passage.aim)}"] }
     }
     :report => Reply { lines: report.weekly(game) }
-    :help => Reply { lines: help.lines().map(text => "{text}") }
+    :help => Reply { lines: help.lines().map(text => "{text}") + charts.section_key() }
     :quit => Reply { lines: ["You leave the mountain to someone else."], is_last: true }
   }
 }

@@ -1,4 +1,5 @@
 // What the player is told as things happen: the commission, each week's news and the ending.
+import ./charts
 import ./game { Game, News, Outcome }
 import ./heading { Event }
 import ./meeting { Joint, width }
@@ -58,10 +59,12 @@ fn core_log(core: [Band]) -> Text {
 }
 
 pub fn ending(game: Game, outcome: Outcome) -> List<Text> {
-  match outcome {
+  lines = match outcome {
     :breakthrough(joint) => breakthrough(game, joint)
     :out_of_time => out_of_time(game)
   }
+
+  lines + charts.true_plan(game.west.passage.course, game.east.passage.course)
 }
 
 fn breakthrough(game: Game, joint: Joint) -> List<Text> {
