@@ -28,9 +28,7 @@ fn known_rock(game: Game, at: Int) -> Text {
   from_west = max(game.west.depth(), game.west.probed_to)
   from_east = max(game.east.depth(), game.east.probed_to)
   if at < from_west or at >= length - from_east { return game.mountain.rocks[at].mark }
-
-  is_suspect = game.mountain.suspected_faults.any(stretch => stretch.from <= at < stretch.to)
-  if is_suspect { "?" } else { "." }
+  if game.mountain.is_suspect(:west, at) { "?" } else { "." }
 }
 
 fn middle(column: Int) -> Int { column * column_metres + column_metres / 2 }

@@ -61,10 +61,16 @@ fn bands(edit rng: Rng) -> List<Rock> {
 }
 
 // The rock that a crew meets when it has dug `depth` metres from its portal.
-pub fn Mountain.rock_at(self, side: Side, depth: Int) -> Rock {
-  match side {
-    :west => @rocks[depth]
-    :east => @rocks[length - 1 - depth]
+pub fn Mountain.rock_at(self, side: Side, depth: Int) -> Rock { @rocks[side.from_west(depth)] }
+
+pub fn Mountain.is_suspect(self, side: Side, depth: Int) -> Bool {
+  @suspected_faults.any(stretch => stretch.from <= side.from_west(depth) < stretch.to)
+}
+
+fn Side.from_west(self, depth: Int) -> Int {
+  match self {
+    :west => depth
+    :east => length - 1 - depth
   }
 }
 

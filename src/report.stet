@@ -10,6 +10,8 @@ import ./walls { Walls }
 import ./water { flood_level, wading_level }
 import ./wording
 
+const warning_metres = 60  // The most that a crew can dig in a week.
+
 pub fn weekly(game: Game) -> List<Text> {
   var lines: List<Text> = ["", "== Week {game.weeks_worked + 1} of {game.deadline} =="]
   lines.push(charts.section(game))
@@ -30,6 +32,7 @@ pub fn weekly(game: Game) -> List<Text> {
 
 fn conditions(heading: Heading, mountain: Mountain) -> List<Text> {
   var lines: List<Text> = [digging(heading, mountain)]
+  if ground_ahead(heading, mountain) is some(warning) { lines.push(warning) }
   if roof(heading.walls) is some(warning) { lines.push(warning) }
   if seepage(heading) is some(warning) { lines.push(warning) }
   if heading.passage.aim != 0 { lines.push(steering(heading.passage.aim)) }
@@ -45,6 +48,18 @@ fn digging(heading: Heading, mountain: Mountain) -> Text {
   rock = mountain.rock_at(heading.side, max(heading.depth() - 1, 0))
   "In {rock.title}, {rock.pace} m a week. Wagons take {heading.haulage()} loads, "
     + "siding holds {heading.rubble} of {siding_loads}."
+}
+
+fn ground_ahead(heading: Heading, mountain: Mountain) -> Text? {
+  depth = heading.depth()
+  for unprobed in max(depth, heading.probed_to)..depth + warning_metres {
+    if mountain.is_suspect(heading.side, unprobed) {
+      return "The geologist suspects a fault in the unprobed rock just ahead."
+    }
+  }
+
+  if heading.probed_to <= depth { return none }
+  "Probed for {heading.probed_to - depth} m ahead."
 }
 
 fn roof(walls: Walls) -> Text? {
