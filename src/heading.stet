@@ -110,6 +110,9 @@ pub fn Heading.work(
     :rest => [:rested]
   }
 
+  // A breakthrough ends the job before the week is out.
+  if @touches(other) { return events }
+
   if @walls.weather(edit @rng, is_propped: order == :line) { events.push(:roof_fell) }
   inrush = if events.has(:burst) { inrush_barrels } else { 0 }
   if @gather_water(inrush, order == :pump) { events.push(:flooded) }
@@ -152,7 +155,7 @@ fn Heading.dig(
     events.push(:waded)
   }
 
-  while minutes > 0 and find_joint(@passage.course, other) is none {
+  while minutes > 0 and not @touches(other) {
     if @obstacle(wagons) is some(obstacle) {
       events.push(obstacle)
       break
@@ -175,6 +178,10 @@ fn Heading.dig(
 
   events.insert(0, :dug(@depth() - start))
   events
+}
+
+fn Heading.touches(self, other: [Micrometres]) -> Bool {
+  find_joint(@passage.course, other) is not none
 }
 
 // Why the next metre can't be dug, if it can't.

@@ -125,3 +125,10 @@ test "a probe finds the other passage only when it's alongside" {
   expect works.week(:probe, List.filled(length - 1, -7_000_000)).size == 1
   expect works.week(:probe, List.filled(length, -7_000_000)).has(:found_passage(-7_000_000))
 }
+
+test "no roof falls after the breakthrough" (seed: u32) {
+  var works = Works(:shale, seed: seed)
+  for order in [Order.dig, :rest, :rest, :rest] { _ = works.week(order) }
+  expect works.heading.walls.safe_weeks() == 0
+  expect works.week(:dig, List.filled(length - 70, 0)) == [:dug(10)]
+}
