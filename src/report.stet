@@ -47,7 +47,7 @@ pub fn steering(aim: Micrometres) -> Text {
 fn digging(heading: Heading, mountain: Mountain) -> Text {
   rock = mountain.rock_at(heading.side, max(heading.depth() - 1, 0))
   "In {rock.title}, {rock.pace} m a week. Wagons take {heading.haulage()} loads, "
-    + "siding holds {heading.rubble} of {siding_loads}."
+    + "siding has {heading.rubble} of {siding_loads}."
 }
 
 fn ground_ahead(heading: Heading, mountain: Mountain) -> Text? {
@@ -84,7 +84,8 @@ fn seepage(heading: Heading) -> Text? {
     return "Water: {inflow} barrels a week, all running out of the portal."
   }
 
-  "Water: {heading.water} barrels at the face, {inflow} a week coming in. {water_outlook(heading.water)}"
+  outlook = water_outlook(heading.water)
+  "Water: {heading.water} barrels at the face, {inflow} a week coming in. {outlook}"
 }
 
 fn water_outlook(barrels: Int) -> Text {

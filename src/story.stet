@@ -24,7 +24,8 @@ pub fn commission(game: Game, seed: u32) -> List<Text> {
 }
 
 fn suspicion(stretch: Stretch) -> Text {
-  "  {stretch.from} to {stretch.to} m from the west ({length - stretch.to} to {length - stretch.from} m from the east)"
+  from_east = "{length - stretch.to} to {length - stretch.from} m from the east"
+  "  {stretch.from} to {stretch.to} m from the west ({from_east})"
 }
 
 pub fn news(news: News) -> List<Text> {
@@ -48,7 +49,8 @@ fn told(event: Event) -> Text {
     :waded => "Wading cost a third of the week."
     :flooded => "THE WATER IS OVER THE RAILS. No wagon can reach the face."
     :pumped => "All hands worked the pumps."
-    :surveyed(before, after) => "Surveyed. The face is {wording.offset(after.offset)}, down from {wording.margin(before.offset)}."
+    :surveyed(before, after) => "Surveyed. The face is {wording.offset(after.offset)}. "
+      + "The doubt was {wording.margin(before.offset)}."
     :rested => "Rested."
   }
 }
@@ -101,6 +103,6 @@ fn out_of_time(game: Game) -> List<Text> {
     "",
     "== OUT OF TIME ==",
     "The company sends its own surveyors, and another engineer.",
-    "Your faces {along}, and {wording.metres(apart.abs())} out of line with each other.",
+    "Your faces {along}, and stood {wording.metres(apart.abs())} out of line with each other.",
   ]
 }
