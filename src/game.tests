@@ -68,3 +68,11 @@ test "neglecting any job, or surveying all the time, usually loses" {
   )
   expect wins(player) < 20
 }
+
+test "the fee rewards spare weeks, and charges for a step and for overlap" {
+  var game = sandstone_game(1)
+  while game.overlap() <= 0 { _ = game.play_week(both_dig) }
+  spare = game.deadline - game.weeks_worked
+  fee = game.fee(Joint { at: 900, step: 1_250_000 })
+  expect spare > 0 and fee.total() == 10_000 + 1000 * spare - 2400 - 3 * game.overlap()
+}

@@ -132,3 +132,11 @@ test "no roof falls after the breakthrough" (seed: u32) {
   expect works.heading.walls.safe_weeks() == 0
   expect works.week(:dig, List.filled(length - 70, 0)) == [:dug(10)]
 }
+
+test "wagons take less from further in, and less when they have to climb" {
+  (is_downhill, at_portal, further_in) = each((false, 83, 41), (true, 70, 35))
+  var works = Works(:granite, is_downhill)
+  expect works.heading.haulage() == at_portal
+  for _ in 0..25 { _ = works.week(:dig) }
+  expect works.heading.haulage() == further_in
+}
