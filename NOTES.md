@@ -12,3 +12,22 @@
 4. A crew stops digging whenever its rubble can't be hauled out, and no rubble vanishes.
 5. Water gathers only at a face that lies below its portal.
 6. I'm never told that the crews have passed unless they have.
+
+## Other rules
+The game's `help` (src/help.txt) gives each order's numbers.
+- The deadline is the time that the rock alone would take two crews, plus 10 weeks. A breakthrough in the last week counts.
+- Passages are 3 m wide, and touch if they share so much as a corner.
+- The fee is £10,000, plus £1,000 for each week early, less £200 for each 0.1 m between the centres and £3 for each metre of overlap.
+- The west crew works first. If it breaks through, the east crew's order is dropped.
+- If either crew can't carry out its order, neither works, and no week passes.
+- A roof fall or a flood stops the wagons, and with them digging, probing and surveying. Lining and pumping can go on.
+- The wagons take less as a passage grows, and less again if they climb to the portal. Up to 30 loads can wait in the siding.
+- The tunnel falls steadily from one portal to the other, so only the crew from the high portal ever has to pump.
+- Overdue weak rock has an even chance of falling each week, unless the crew is lining. The report always warns first.
+- Lining takes the ground that will fall soonest, and then the ground that's only wet.
+- A survey removes four fifths of the doubt gathered since the last one, and a quarter of the rest.
+- A crew's aim stays as it is until the next `steer`, even after a survey.
+- Hammers carry 120 m. They give a side only when the other passage is well off to it.
+- Once the books say that the faces overlap, "Left to dig" is negative.
+- A blank line repeats the report. The end of input quits. Nothing is saved.
+- The exit code is 0 however the game ends, 1 if input can't be read and 2 for a bad option.
