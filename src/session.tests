@@ -50,3 +50,86 @@ test "under any orders, the printed reports tell the truth" (seed: u32) {
 
   expect game.weeks_worked <= game.deadline
 }
+
+// Types lines that have commas between them, and returns the reply to the last.
+fn type_lines(edit game: Game, lines: Str) -> List<Text> {
+  var printed = List<Text>()
+  for line in lines.split(',') { printed = answer(edit game, line).lines }
+  printed
+}
+
+fn news_of(printed: [Text], side: Side) -> List<Text> {
+  printed.filter_map(line => line.strip_prefix("{side.title}: ").map(news => "{news}"))
+}
+
+// The lines of a report that say what lies ahead of one crew.
+fn outlook_of(printed: [Text], side: Side) -> List<Text> {
+  position =
+    printed.find_where(line => line.starts_with("{side.title}  ")) else panic("no position")
+  var outlook = List<Text>()
+  for line in printed[position + 1..] {
+    condition = line.strip_prefix("      ") else break
+    if condition == warning or condition.starts_with("Probed") { outlook.push(condition) }
+  }
+
+  outlook
+}
+
+const warning = "The geologist suspects a fault in the unprobed rock just ahead."
+const struck = "Struck shattered rock."
+const burst = "THE FAULT BURSTS IN, with mud and water. The crew got out just in time."
+const flood = "THE WATER IS OVER THE RAILS. No wagon can reach the face."
+
+test "a fault that the other crew has probed doesn't burst" {
+  var game = Game(44)
+  printed = type_lines(
+    edit game,
+    "d, d, d, d, pr l, d pr, d, d, d, l d, d, pr d, d s, d l, l d, d l, d, s d, d, l d, d, d, "
+      + "l d, d, d pr, s, d, d",
+  )
+  expect news_of(printed, :west)[..2] == ["Dug about 31 m.", struck]
+  expect not printed.has("West: {burst}") and not printed.has("West: {flood}")
+}
+
+test "a probe into the far side of a fault tames all of it, though the rest is still suspect" {
+  var game = Game(127)
+  before = type_lines(
+    edit game,
+    "d, d, d, d, l, d, d l, d pr, d, d, pr d, d l, d pu, d, d, d l, pr d, l d, d, d, l d, d, d, "
+      + "d, d, pr d",
+  )
+  expect before.has("== Week 27 of 34 ==") and outlook_of(before, :east) == [warning]
+  printed = type_lines(edit game, "l d")
+  expect news_of(printed, :east) == ["Dug about 34 m.", "Struck sandstone.", struck]
+}
+
+test "West's probe serves East in the same week" {
+  var game = Game(5)
+  printed = type_lines(
+    edit game,
+    "d, d, d, d, d, d pr, d l, d, d, pr d, d, d l, d, l d, d, d, l d, d, d, d, l d, d, d, d l, "
+      + "pr d",
+  )
+  expect news_of(printed, :east) == ["Dug about 37 m.", struck]
+}
+
+test "East's probe comes too late for West in the same week" {
+  var game = Game(143)
+  before = type_lines(
+    edit game,
+    "d, d, pr d, d, l d, d, d, l d, d, d, d, d pr, d l, d, d, d, d, d, d, d, d, d, d, d, d",
+  )
+  expect outlook_of(before, :west) == [warning]
+  printed = type_lines(edit game, "d pr")
+  expect news_of(printed, :west) == ["Dug about 48 m.", struck, burst, flood]
+}
+
+test "a fault that both crews strike in one week bursts on West alone" {
+  var game = Game(91)
+  printed = type_lines(
+    edit game,
+    "d, d, d, l pr, d l, d, d, pr d, d, d, d, l d, d, d, l d, d, d, d, d, l, d, d, l d, d, d, d, d",
+  )
+  expect news_of(printed, :west) == ["Dug about 17 m.", struck, burst, flood]
+  expect news_of(printed, :east) == ["Dug about 26 m.", struck]
+}
