@@ -21,6 +21,7 @@ pub type Game {
   pub readonly deadline: Int,
   pub readonly weeks_worked: Int = 0,
 }
+  claim @west.side == :west and @east.side == :east
   // Only the crew that starts from the high portal digs downhill.
   claim @west.is_downhill == (@mountain.high_portal == :west)
   claim @east.is_downhill == (@mountain.high_portal == :east)
@@ -69,6 +70,13 @@ fn Game.joint(self) -> Joint? { find_joint(@west.passage.course, @east.passage.c
 pub fn Game.play_week(edit self, orders: Orders) -> News {
   claim keeps_rules(old @west, @west, orders.west) and keeps_rules(old @east, @east, orders.east)
   claim if fails { identical(self, old self) }
+  claim if succeeds and result.west.has(:burst) {
+    is_untouched_fault(@mountain, @west.depth() - 1, old @west, old @east)
+  }
+
+  claim if succeeds and result.east.has(:burst) {
+    is_untouched_fault(@mountain, length - @east.depth(), @west, old @east)
+  }
 
   if @west.refusal(orders.west) is some(reason) { fail Refused { side: :west, reason } }
   if @east.refusal(orders.east) is some(reason) { fail Refused { side: :east, reason } }
@@ -77,6 +85,19 @@ pub fn Game.play_week(edit self, orders: Orders) -> News {
   west = @west.work(orders.west, @mountain, @east.passage.course)
   if @joint() is not none { return News { west, east: [] } }
   News { west, east: @east.work(orders.east, @mountain, @west.passage.course) }
+}
+
+// The metre `at`, from the west, lies in a fault that neither crew has dug or probed any part of.
+spec fn is_untouched_fault(mountain: Mountain, at: Int, west: Heading, east: Heading) -> Bool {
+  mountain.is_one_fault(at, at) and every other in 0..length {
+    if mountain.is_one_fault(min(at, other), max(at, other)) {
+      not has_reached(west, other) and not has_reached(east, length - 1 - other)
+    }
+  }
+}
+
+spec fn has_reached(heading: Heading, depth: Int) -> Bool {
+  depth < heading.passage.course.size or depth < heading.probed_to
 }
 
 pub fn Game.steer(edit self, side: Side, north: Micrometres?) {

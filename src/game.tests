@@ -1,4 +1,5 @@
 import ./engineer { Engineer }
+import ./logbook { Logbook, haphazard_orders }
 import ./units { metre }
 
 const both_dig = Orders { west: :dig, east: :dig }
@@ -75,4 +76,17 @@ test "the fee rewards spare weeks, and charges for a step and for overlap" {
   spare = game.deadline - game.weeks_worked
   fee = game.fee(Joint { at: 900, step: 1_250_000 })
   expect spare > 0 and fee.total() == 10_000 + 1000 * spare - 2400 - 3 * game.overlap()
+}
+
+test "a fault bursts exactly when it's struck with no metre of it known" (seed: u32) {
+  var game = Game(seed), logbook = Logbook(game.mountain), rng = random.new(seed)
+  while game.weeks_worked < 2 * game.deadline and game.joint() is none {
+    news = game.play_week(haphazard_orders(game, edit rng))
+    for (side, events) in [(Side.west, news.west), (Side.east, news.east)] {
+      match logbook.record(side, events) {
+        some(metres) => expect events.has(:burst) and events.has(:dug(metres))
+        none => expect not events.has(:burst)
+      }
+    }
+  }
 }

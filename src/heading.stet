@@ -56,6 +56,9 @@ pub type Heading {
   claim @rubble + @hauled == @passage.course.size and 0 <= @rubble <= siding_loads
   claim @is_downhill or @water == 0
   claim every method { continues(@passage.course, old @passage.course) }
+  // Rock that's been probed stays probed.
+  claim @probed_to <= min(@passage.course.size + probe_reach, length)
+  claim every method { @probed_to >= old @probed_to }
 
 pub fn Heading.new(side: Side, mountain: Mountain, take rng: Rng) -> Heading {
   passage = Passage(edit rng)

@@ -67,6 +67,11 @@ pub fn Mountain.is_suspect(self, side: Side, depth: Int) -> Bool {
   @suspected_faults.any(stretch => stretch.from <= side.from_west(depth) < stretch.to)
 }
 
+// Every metre from `first` to `last`, counted from the west, is shattered rock.
+pub spec fn Mountain.is_one_fault(self, first: Int, last: Int) -> Bool {
+  0 <= first and last < length and every at in first..=last { @rocks[at] == :fault }
+}
+
 fn Side.from_west(self, depth: Int) -> Int {
   match self {
     :west => depth

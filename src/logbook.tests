@@ -1,0 +1,67 @@
+// A slow model of what the crews know, which ticks off each metre as it's dug or probed.
+import random { Rng }
+import ./engineer { Engineer }
+import ./game { Game, Orders }
+import ./heading { Event, Order }
+import ./mountain { Mountain, Side, length }
+
+pub type Logbook {
+  mountain: Mountain,
+  is_known: List<Bool>,  // One for each metre, from the west.
+  depths: [Int; 2] = [0, 0],
+}
+
+pub fn Logbook.new(mountain: Mountain) -> Logbook {
+  Logbook { mountain, is_known: List.filled(length, false) }
+}
+
+// Enters one crew's week, and returns the metres dug when it struck an unknown fault, if it did.
+pub fn Logbook.record(edit self, side: Side, events: [Event]) -> Int? {
+  var struck_after: Int? = none
+  for event in events {
+    if event is :probed(_) {
+      for at in @ahead(side, 250) { @is_known[at] = true }
+    }
+
+    if event is :dug(metres) {
+      for index, at in @ahead(side, metres) {
+        if @is_unknown_fault(at) { struck_after = struck_after else index + 1 }
+        @is_known[at] = true
+      }
+
+      @depths[Int(side)] += metres
+    }
+  }
+
+  struck_after
+}
+
+// The metres in front of a face, nearest first, as far as the mountain goes.
+fn Logbook.ahead(self, side: Side, metres: Int) -> List<Int> {
+  depth = @depths[Int(side)]
+  List
+    .filled_by(metres, step => if side == :west { depth + step } else { length - 1 - depth - step })
+    .filter(at => 0 <= at < length)
+}
+
+fn Logbook.is_unknown_fault(self, at: Int) -> Bool {
+  for step in [-1, 1] {
+    var next = at
+    while @mountain.rocks.get(next) == :fault {
+      if @is_known[next] { return false }
+      next += step
+    }
+  }
+
+  @mountain.rocks[at] == :fault
+}
+
+// Orders that keep both crews moving, but probe at random and never survey. Given time, the crews
+// usually pass, and each comes to rock that the other has dug.
+pub fn haphazard_orders(game: Game, edit rng: Rng) -> Orders {
+  player = Engineer { probes: false, doubt_allowed: Int.max_value() }
+  var orders = player.orders(game)
+  if orders.west == :dig and rng.below(8) == 0 { orders.west = :probe }
+  if orders.east == :dig and rng.below(8) == 0 { orders.east = :probe }
+  orders
+}
