@@ -12,6 +12,8 @@
 4. A crew stops digging whenever its rubble can't be hauled out, and no rubble vanishes.
 5. Water gathers only at a face that lies below its portal.
 6. I'm never told that the crews have passed unless they have.
+7. A fault that either crew has probed or dug into never bursts afterwards.
+8. No fault bursts on a crew without a warning in that week's report.
 
 ## Other rules
 The game's `help` (src/help.txt) gives each order's numbers.
@@ -19,6 +21,8 @@ The game's `help` (src/help.txt) gives each order's numbers.
 - Passages are 3 m wide, and touch if they share so much as a corner.
 - The fee is £10,000, plus £1,000 for each week early, less £200 for each 0.1 m between the centres and £3 for each metre of overlap.
 - The west crew works first. If it breaks through, the east crew's order is dropped.
+- Rock is known once either crew has probed it or dug it, on whatever line. West's work counts for East's digging in the same week, but not the reverse.
+- A fault is tamed for both crews once any metre of it is known, so it bursts once at most. It's still shattered rock, with that rock's pace, weak roof and leaks.
 - If either crew can't carry out its order, neither works, and no week passes.
 - A roof fall or a flood stops the wagons, and with them digging, probing and surveying. Lining and pumping can go on.
 - The wagons take less as a passage grows, and less again if they climb to the portal. Up to 30 loads can wait in the siding.

@@ -33,6 +33,7 @@ When the game ends, a chart shows where the passages really ran.
 - The outcome is a breakthrough exactly when the real passages touch. Stopping at the first touch and announcing it are only tested.
 - A crew that starts a week behind a roof fall or a flood digs nothing and hauls nothing. Every metre's rubble is either outside or among the 30 loads at most in the siding, and no week hauls more than the wagons can take. How much they can take is only tested.
 - No water stands at the face that's dug uphill from the low portal. That it gathers at the other is only tested.
+- A fault bursts only if neither crew has dug or probed any metre of it, counting West's work that week for East, and rock that's been probed stays probed. How far a probe reaches, and that an unknown fault does burst, are only tested.
 - Hammers that are heard say that the crews have passed exactly when they have.
 
-The pace of each rock, probing, roof falls, lining, pumping and steering are only tested. So is the balance: a careful test player wins at least 38 of 40 mountains, and one that skips surveying, probing or timely lining loses most. Overflow and indexes are checked at run time wherever they aren't proved safe.
+The pace of each rock, what a probe shows, roof falls, lining, pumping and steering are only tested. So is the balance: a careful test player wins at least 38 of 40 mountains, and one that skips surveying, probing or timely lining loses most. Overflow and indexes are checked at run time wherever they aren't proved safe.

@@ -25,9 +25,7 @@ pub fn section_key() -> List<Text> {
 }
 
 fn known_rock(game: Game, at: Int) -> Text {
-  from_west = max(game.west.depth(), game.west.probed_to)
-  from_east = max(game.east.depth(), game.east.probed_to)
-  if at < from_west or at >= length - from_east { return game.mountain.rocks[at].mark }
+  if game.known().has(:west, at) { return game.mountain.rocks[at].mark }
   if game.mountain.is_suspect(:west, at) { "?" } else { "." }
 }
 

@@ -2,7 +2,7 @@
 import random
 import ./heading { Event, Heading, Order, Refusal, keeps_rules }
 import ./meeting { Joint, find_joint, touch }
-import ./mountain { Mountain, Rock, Side, length }
+import ./mountain { Known, Mountain, Rock, Side, length }
 import ./units { Micrometres, decimetre }
 
 const spare_weeks = 10  // What the company allows for everything but digging.
@@ -54,6 +54,11 @@ pub fn Game.heading(self, side: Side) -> read Heading {
   }
 }
 
+// What one crew learns counts for both.
+pub fn Game.known(self) -> Known {
+  Known { west: @west.known_depth(), east: @east.known_depth() }
+}
+
 // None while the game goes on.
 pub fn Game.outcome(self) -> Outcome? {
   claim (result is some(:breakthrough(_))) == touch(@west.passage.course, @east.passage.course)
@@ -66,38 +71,34 @@ pub fn Game.outcome(self) -> Outcome? {
 
 fn Game.joint(self) -> Joint? { find_joint(@west.passage.course, @east.passage.course) }
 
-// The west crew works first. If it breaks through, the east crew has nothing left to do.
+// The west crew works first, so the east crew digs with what it has learned. If it breaks through,
+// the east crew has nothing left to do.
 pub fn Game.play_week(edit self, orders: Orders) -> News {
   claim keeps_rules(old @west, @west, orders.west) and keeps_rules(old @east, @east, orders.east)
   claim if fails { identical(self, old self) }
   claim if succeeds and result.west.has(:burst) {
-    is_untouched_fault(@mountain, @west.depth() - 1, old @west, old @east)
+    @mountain.is_unknown_fault(:west, @west.depth() - 1, reached(old @west, old @east))
   }
 
   claim if succeeds and result.east.has(:burst) {
-    is_untouched_fault(@mountain, length - @east.depth(), @west, old @east)
+    @mountain.is_unknown_fault(:east, @east.depth() - 1, reached(@west, old @east))
   }
 
   if @west.refusal(orders.west) is some(reason) { fail Refused { side: :west, reason } }
   if @east.refusal(orders.east) is some(reason) { fail Refused { side: :east, reason } }
 
   @weeks_worked += 1
-  west = @west.work(orders.west, @mountain, @east.passage.course)
+  west = @west.work(orders.west, @mountain, @known(), @east.passage.course)
   if @joint() is not none { return News { west, east: [] } }
-  News { west, east: @east.work(orders.east, @mountain, @west.passage.course) }
+  News { west, east: @east.work(orders.east, @mountain, @known(), @west.passage.course) }
 }
 
-// The metre `at`, from the west, lies in a fault that neither crew has dug or probed any part of.
-spec fn is_untouched_fault(mountain: Mountain, at: Int, west: Heading, east: Heading) -> Bool {
-  mountain.is_one_fault(at, at) and every other in 0..length {
-    if mountain.is_one_fault(min(at, other), max(at, other)) {
-      not has_reached(west, other) and not has_reached(east, length - 1 - other)
-    }
+// The rock that these headings have dug or probed.
+spec fn reached(west: Heading, east: Heading) -> Known {
+  Known {
+    west: max(west.passage.course.size, west.probed_to),
+    east: max(east.passage.course.size, east.probed_to),
   }
-}
-
-spec fn has_reached(heading: Heading, depth: Int) -> Bool {
-  depth < heading.passage.course.size or depth < heading.probed_to
 }
 
 pub fn Game.steer(edit self, side: Side, north: Micrometres?) {

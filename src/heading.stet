@@ -1,7 +1,7 @@
 // One crew's end of the works, and what a week's order does there.
 import random { Rng }
 import ./meeting { find_joint, separation }
-import ./mountain { Band, Mountain, Rock, Side, length }
+import ./mountain { Band, Known, Mountain, Rock, Side, length }
 import ./passage { Fix, Passage, continues }
 import ./units { Micrometres }
 import ./walls { Walls }
@@ -67,6 +67,9 @@ pub fn Heading.new(side: Side, mountain: Mountain, take rng: Rng) -> Heading {
 
 pub fn Heading.depth(self) -> Int { @passage.course.size }
 
+// How far from its portal this crew has dug or probed.
+pub fn Heading.known_depth(self) -> Int { max(@depth(), @probed_to) }
+
 pub fn Heading.steer(edit self, north: Micrometres?) { @passage.steer(north) }
 
 // What keeps the wagons from the face, if anything does.
@@ -98,14 +101,16 @@ pub fn Heading.work(
   edit self,
   order: Order,
   mountain: Mountain,
+  known: Known,
   other: [Micrometres],
 ) -> List<Event> {
   proved require @refusal(order) is none
   claim keeps_rules(old self, self, order)
+  claim if result.has(:burst) { mountain.is_unknown_fault(@side, @depth() - 1, known) }
 
   spare_wagons = @clear_siding()
   var events: List<Event> = match order {
-    :dig => @dig(spare_wagons, mountain, other)
+    :dig => @dig(spare_wagons, mountain, known, other)
     :probe => @probe(mountain, other)
     :line => @line()
     :pump => [:pumped]
@@ -146,10 +151,12 @@ fn Heading.dig(
   edit self,
   spare_wagons: Int,
   mountain: Mountain,
+  known: Known,
   other: [Micrometres],
 ) -> List<Event> {
   require spare_wagons >= 0
   claim 0 <= @hauled - old @hauled <= spare_wagons
+  claim if result.has(:burst) { mountain.is_unknown_fault(@side, @depth() - 1, known) }
 
   start = @depth()
   var events = List<Event>(), wagons = spare_wagons, minutes = minutes_a_week
@@ -159,6 +166,8 @@ fn Heading.dig(
   }
 
   while minutes > 0 and not @touches(other) {
+    invariant not events.has(:burst)
+
     if @obstacle(wagons) is some(obstacle) {
       events.push(obstacle)
       break
@@ -166,13 +175,13 @@ fn Heading.dig(
 
     rock = mountain.rock_at(@side, @depth())
     is_new_band = @depth() == 0 or rock != mountain.rock_at(@side, @depth() - 1)
-    is_probed = @depth() < @probed_to
+
+    // Any hole into a fault lets off its pressure. Without one, it all comes through the face.
+    bursts = is_new_band and rock == :fault and not mountain.is_tamed(@side, @depth(), known)
     minutes -= minutes_a_week / rock.pace
     @dig_metre(rock, edit wagons)
     if is_new_band { events.push(:entered(rock)) }
-
-    // A probe hole lets off a fault's pressure. Without one, it all comes through the face.
-    if is_new_band and rock == :fault and not is_probed {
+    if bursts {
       @walls.fall()
       events.push(:burst)
       break

@@ -11,7 +11,7 @@ fn Works.new(rock: Rock, is_downhill: Bool = false, seed: u32 = 1) -> Works {
 
 fn Works.week(edit self, order: Order, other: [Micrometres] = []) -> List<Event> {
   if @heading.refusal(order) is some(reason) { fail reason }
-  @heading.work(order, @mountain, other)
+  @heading.work(order, @mountain, Known { west: @heading.known_depth(), east: other.size }, other)
 }
 
 test "the rock sets the pace" {

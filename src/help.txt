@@ -2,9 +2,10 @@ Give two orders, west first ("dig survey", or "d s"), or one for both crews.
 Each takes a week:
   dig     Advance at the rock's pace. Each metre makes a load of rubble, and
           digging stops when the wagons and the siding can take no more.
-  probe   Drill 250 m ahead, to see the rock and tame any fault. An unprobed
-          fault bursts in and brings the roof down. A suspect stretch hides one
-          at most. If the crews have passed, a probe finds the other passage.
+  probe   Drill 250 m ahead, to see the rock and tame any fault. Probing serves
+          both crews. An unprobed fault bursts in on the first crew to strike
+          it, and brings the roof down. A suspect stretch hides one at most.
+          If the crews have passed, a probe finds the other passage.
   line    Brick up 150 m of bad ground. Left bare, shale may fall after 4 weeks
           and shattered rock after 2. A fall takes 3 weeks of lining to clear.
           Lining also seals out the water of limestone and shattered rock.

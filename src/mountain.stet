@@ -24,6 +24,14 @@ pub data Band { rock: Rock, metres: Int }
 // Metres from the west portal.
 pub data Stretch { from: Int, to: Int }
 
+// The rock that the crews have dug or probed, on whatever line: so many metres from each portal.
+pub data Known { west: Int, east: Int }
+
+pub fn Known.has(self, side: Side, depth: Int) -> Bool {
+  at = side.from_west(depth)
+  at < @west or at >= length - @east
+}
+
 pub data Mountain {
   rocks: List<Rock>,  // One for each metre, from the west.
   high_portal: Side,
@@ -67,8 +75,38 @@ pub fn Mountain.is_suspect(self, side: Side, depth: Int) -> Bool {
   @suspected_faults.any(stretch => stretch.from <= side.from_west(depth) < stretch.to)
 }
 
+// Whether any metre is known of the fault that a crew strikes at `depth`.
+pub fn Mountain.is_tamed(self, side: Side, depth: Int, known: Known) -> Bool {
+  claim if not result and @fault_begins(side, depth) { @is_unknown_fault(side, depth, known) }
+
+  for ahead in depth..length {
+    invariant every at in 0..length {
+      if depth <= side.from_west(at) < ahead { known.west <= at < length - known.east }
+    }
+
+    if @rock_at(side, ahead) != :fault { break }
+    if known.has(side, ahead) { return true }
+  }
+
+  false
+}
+
+spec fn Mountain.fault_begins(self, side: Side, depth: Int) -> Bool {
+  0 <= depth < length
+    and @rock_at(side, depth) == :fault
+    and (depth == 0 or @rock_at(side, depth - 1) != :fault)
+}
+
+// The metre at `depth` lies in a fault, and no metre of that fault is known.
+pub spec fn Mountain.is_unknown_fault(self, side: Side, depth: Int, known: Known) -> Bool {
+  at = if side == :west { depth } else { length - 1 - depth }
+  @is_one_fault(at, at) and every other in 0..length {
+    if @is_one_fault(min(at, other), max(at, other)) { known.west <= other < length - known.east }
+  }
+}
+
 // Every metre from `first` to `last`, counted from the west, is shattered rock.
-pub spec fn Mountain.is_one_fault(self, first: Int, last: Int) -> Bool {
+spec fn Mountain.is_one_fault(self, first: Int, last: Int) -> Bool {
   0 <= first and last < length and every at in first..=last { @rocks[at] == :fault }
 }
 
