@@ -133,3 +133,14 @@ test "a fault that both crews strike in one week bursts on West alone" {
   expect news_of(printed, :west) == ["Dug about 17 m.", struck, burst, flood]
   expect news_of(printed, :east) == ["Dug about 26 m.", struck]
 }
+
+test "the geologist doesn't warn of rock that the other crew has probed" {
+  var game = Game(73)
+  printed = type_lines(
+    edit game,
+    "d, d, d, pr d, d pr, d, d, d, l d, d l, d pu, d, d, d l, d, l d, d, l d, d, d, d, pr l, pr d",
+  )
+  expect printed.has("== Week 24 of 32 ==")
+  expect outlook_of(printed, :west) == ["Probed for 250 m ahead."]
+  expect outlook_of(printed, :east) == []
+}
