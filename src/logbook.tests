@@ -9,6 +9,7 @@ pub type Logbook {
   mountain: Mountain,
   is_known: List<Bool>,  // One for each metre, from the west.
   depths: [Int; 2] = [0, 0],
+  probe_ends: [Int; 2] = [0, 0],
 }
 
 pub fn Logbook.new(mountain: Mountain) -> Logbook {
@@ -20,7 +21,9 @@ pub fn Logbook.record(edit self, side: Side, events: [Event]) -> Int? {
   var struck_after: Int? = none
   for event in events {
     if event is :probed(_) {
-      for at in @ahead(side, 250) { @is_known[at] = true }
+      hole = @ahead(side, 250)
+      for at in hole { @is_known[at] = true }
+      @probe_ends[Int(side)] = @depths[Int(side)] + hole.size
     }
 
     if event is :dug(metres) {
@@ -35,6 +38,14 @@ pub fn Logbook.record(edit self, side: Side, events: [Event]) -> Int? {
 
   struck_after
 }
+
+pub fn Logbook.calls_for_warning(self, side: Side) -> Bool {
+  unknown = @ahead(side, 60).filter(at => not @is_known[at])
+  unknown.any(at => @mountain.suspected_faults.any(stretch => stretch.from <= at < stretch.to))
+}
+
+// How far a crew's own probe reaches past its face. It's negative once the crew has dug beyond it.
+pub fn Logbook.probed_ahead(self, side: Side) -> Int { @probe_ends[Int(side)] - @depths[Int(side)] }
 
 // The metres in front of a face, nearest first, as far as the mountain goes.
 fn Logbook.ahead(self, side: Side, metres: Int) -> List<Int> {

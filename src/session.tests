@@ -1,6 +1,7 @@
 // Whole games, with what's printed checked against the real passages.
 import random
 import ./heading { Order }
+import ./logbook { Logbook, haphazard_orders }
 import ./mountain { Side }
 
 // Reads a printed figure, such as "(±1.5)", as micrometres.
@@ -143,4 +144,29 @@ test "the geologist doesn't warn of rock that the other crew has probed" {
   expect printed.has("== Week 24 of 32 ==")
   expect outlook_of(printed, :west) == ["Probed for 250 m ahead."]
   expect outlook_of(printed, :east) == []
+}
+
+test "a report warns exactly of unknown suspect rock ahead, and so of every burst" (seed: u32) {
+  var game = Game(seed), logbook = Logbook(game.mountain), rng = random.new(seed)
+  while game.weeks_worked < 2 * game.deadline and game.outcome() is not some(:breakthrough(_)) {
+    printed = report.weekly(game)
+    for side in Side.all {
+      metres = logbook.probed_ahead(side)
+      expected: List<Text> = if logbook.calls_for_warning(side) {
+        [warning]
+      } else if metres > 0 {
+        ["Probed for {metres} m ahead."]
+      } else {
+        []
+      }
+
+      expect outlook_of(printed, side) == expected
+    }
+
+    news = game.play_week(haphazard_orders(game, edit rng))
+    for (side, events) in [(Side.west, news.west), (Side.east, news.east)] {
+      if events.has(:burst) { expect outlook_of(printed, side) == [warning] }
+      _ = logbook.record(side, events)
+    }
+  }
 }
