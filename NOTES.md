@@ -14,6 +14,7 @@
 6. I'm never told that the crews have passed unless they have.
 7. A fault that either crew has probed or dug into never bursts afterwards.
 8. No fault bursts on a crew without a warning in that week's report.
+9. The report never calls rock unprobed once either crew has probed or dug it.
 
 ## Other rules
 The game's `help` (src/help.txt) gives each order's numbers.
@@ -23,6 +24,8 @@ The game's `help` (src/help.txt) gives each order's numbers.
 - The west crew works first. If it breaks through, the east crew's order is dropped.
 - Rock is known once either crew has probed it or dug it, on whatever line. West's work counts for East's digging in the same week, but not the reverse.
 - A fault is tamed for both crews once any metre of it is known, so it bursts once at most. It's still shattered rock, with that rock's pace, weak roof and leaks.
+- The geologist warns a crew exactly when one of the 60 metres ahead of its face is both in a suspected stretch and not known, even if the fault there is already tamed.
+- "Probed for N m ahead." gives that crew's own probe. It appears when that reaches past the face and there's no warning.
 - If either crew can't carry out its order, neither works, and no week passes.
 - A roof fall or a flood stops the wagons, and with them digging, probing and surveying. Lining and pumping can go on.
 - The wagons take less as a passage grows, and less again if they climb to the portal. Up to 30 loads can wait in the siding.

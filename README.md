@@ -36,4 +36,4 @@ When the game ends, a chart shows where the passages really ran.
 - A fault bursts only if neither crew has dug or probed any metre of it, counting West's work that week for East, and rock that's been probed stays probed. How far a probe reaches, and that an unknown fault does burst, are only tested.
 - Hammers that are heard say that the crews have passed exactly when they have.
 
-The pace of each rock, what a probe shows, roof falls, lining, pumping and steering are only tested. So is the balance: a careful test player wins at least 38 of 40 mountains, and one that skips surveying, probing or timely lining loses most. Overflow and indexes are checked at run time wherever they aren't proved safe.
+The pace of each rock, what a probe shows, the geologist's warnings, roof falls, lining, pumping and steering are only tested. So is the balance: a careful test player wins at least 38 of 40 mountains, and one that skips surveying, probing or timely lining loses most. Overflow and indexes are checked at run time wherever they aren't proved safe.

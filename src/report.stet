@@ -4,7 +4,7 @@ import ./estimate { Estimate }
 import ./game { Game }
 import ./heading { Heading, siding_loads }
 import ./hearing { Hammers, listen }
-import ./mountain { Mountain, Side, length }
+import ./mountain { Known, Mountain, Side, length }
 import ./units { Micrometres, metre }
 import ./walls { Walls }
 import ./water { flood_level, wading_level }
@@ -19,7 +19,9 @@ pub fn weekly(game: Game) -> List<Text> {
     heading = game.heading(side)
     fix = heading.passage.fix
     lines.push("{side.title}  {wording.distance(fix.distance)} in, {wording.offset(fix.offset)}")
-    for condition in conditions(heading, game.mountain) { lines.push("      {condition}") }
+    for condition in conditions(heading, game.mountain, game.known()) {
+      lines.push("      {condition}")
+    }
   }
 
   lines.push(gap(game))
@@ -30,9 +32,9 @@ pub fn weekly(game: Game) -> List<Text> {
   lines + ["Orders for west and east?"]
 }
 
-fn conditions(heading: Heading, mountain: Mountain) -> List<Text> {
+fn conditions(heading: Heading, mountain: Mountain, known: Known) -> List<Text> {
   var lines: List<Text> = [digging(heading, mountain)]
-  if ground_ahead(heading, mountain) is some(warning) { lines.push(warning) }
+  if ground_ahead(heading, mountain, known) is some(warning) { lines.push(warning) }
   if roof(heading.walls) is some(warning) { lines.push(warning) }
   if seepage(heading) is some(warning) { lines.push(warning) }
   if heading.passage.aim != 0 { lines.push(steering(heading.passage.aim)) }
@@ -50,10 +52,10 @@ fn digging(heading: Heading, mountain: Mountain) -> Text {
     + "siding has {heading.rubble} of {siding_loads}."
 }
 
-fn ground_ahead(heading: Heading, mountain: Mountain) -> Text? {
+fn ground_ahead(heading: Heading, mountain: Mountain, known: Known) -> Text? {
   depth = heading.depth()
-  for unprobed in max(depth, heading.probed_to)..depth + warning_metres {
-    if mountain.is_suspect(heading.side, unprobed) {
+  for ahead in depth..depth + warning_metres {
+    if mountain.is_suspect(heading.side, ahead) and not known.has(heading.side, ahead) {
       return "The geologist suspects a fault in the unprobed rock just ahead."
     }
   }
