@@ -2,7 +2,7 @@
 import random
 import ./heading { Order }
 import ./logbook { Logbook, haphazard_orders }
-import ./mountain { Side }
+import ./mountain { Mountain, Side, length }
 
 // Reads a printed figure, such as "(±1.5)", as micrometres.
 fn figure(word: Str) -> Int {
@@ -169,4 +169,12 @@ test "a report warns exactly of unknown suspect rock ahead, and so of every burs
       _ = logbook.record(side, events)
     }
   }
+}
+
+test "the ending says that the faces had passed only if they had" {
+  (last_orders, along) =
+    each(("rest", "were 24 m short"), ("dig rest", "were level"), ("dig", "had passed by 24 m"))
+  var game = Game.under(Mountain { rocks: List.filled(length, :granite), high_portal: :east }, 1)
+  ending = type_lines(edit game, "rest, ".repeat(10) + "dig, ".repeat(37) + last_orders)
+  expect ending.join("\n").contains("\nYour faces {along}, and stood ")
 }

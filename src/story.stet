@@ -96,13 +96,17 @@ fn account_line(item: Str, pounds: Int) -> Text {
 }
 
 fn out_of_time(game: Game) -> List<Text> {
-  overlap = game.overlap()
   apart = face_offset(game.west.passage.course) - face_offset(game.east.passage.course)
-  along = if overlap < 0 { "were {-overlap} m short" } else { "had passed by {overlap} m" }
+  along = progress(game.overlap())
   [
     "",
     "== OUT OF TIME ==",
     "The company sends its own surveyors, and another engineer.",
     "Your faces {along}, and stood {wording.metres(apart.abs())} out of line with each other.",
   ]
+}
+
+fn progress(overlap: Int) -> Text {
+  if overlap < 0 { return "were {-overlap} m short" }
+  if overlap == 0 { "were level" } else { "had passed by {overlap} m" }
 }
