@@ -25,6 +25,7 @@ pub type Game {
   // Only the crew that starts from the high portal digs downhill.
   claim @west.is_downhill == (@mountain.high_portal == :west)
   claim @east.is_downhill == (@mountain.high_portal == :east)
+  claim every method { @mountain == old @mountain and @deadline == old @deadline }
 
 pub fn Game.new(seed: u32) -> Game {
   var rng = random.stream(seed, 0)
@@ -76,6 +77,10 @@ fn Game.joint(self) -> Joint? { find_joint(@west.passage.course, @east.passage.c
 pub fn Game.play_week(edit self, orders: Orders) -> News {
   claim keeps_rules(old @west, @west, orders.west) and keeps_rules(old @east, @east, orders.east)
   claim if fails { identical(self, old self) }
+
+  // A legal pair of orders is always accepted, and takes one week.
+  claim succeeds == ((old @west).can_do(orders.west) and (old @east).can_do(orders.east))
+  claim if succeeds { @weeks_worked == old @weeks_worked + 1 }
   claim if succeeds and result.west.has(:burst) {
     @mountain.is_unknown_fault(:west, @west.depth() - 1, reached(old @west, old @east))
   }

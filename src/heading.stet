@@ -80,11 +80,27 @@ fn Heading.blockage(self) -> Refusal? {
 }
 
 pub fn Heading.refusal(self, order: Order) -> Refusal? {
+  claim (result is none) == @can_do(order)
+
+  // The reason is true, and the remedy that it names first is open to the crew.
+  claim if result == :fallen { @walls.fall_weeks > 0 and @can_do(:line) }
+  claim if result == :flooded { @water >= 250 and @can_do(:pump) }
+
   match order {
     :dig | :probe | :survey => @blockage()
     :line => if @walls.needs_work() { none } else { :nothing_to_line }
     :pump => if @water > 0 { none } else { :nothing_to_pump }
     :rest => none
+  }
+}
+
+// Whether an order is legal.
+pub spec fn Heading.can_do(self, order: Order) -> Bool {
+  match order {
+    :dig | :probe | :survey => is_open(self)
+    :line => @walls.fall_weeks > 0 or @walls.bare_metres() > 0
+    :pump => @water > 0
+    :rest => true
   }
 }
 

@@ -22,6 +22,8 @@ pub fn Walls.has_fallen(self) -> Bool { @fall_weeks > 0 }
 
 pub fn Walls.needs_work(self) -> Bool { @has_fallen() or not @bare.is_empty() }
 
+pub spec fn Walls.bare_metres(self) -> Int { @bare.size }
+
 pub fn Walls.weak_metres(self) -> Int { @bare.count(metre => metre.rock.stands is not none) }
 
 // Barrels a week.
