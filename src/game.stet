@@ -1,6 +1,6 @@
 // The contract: two headings, a deadline and a fee.
 import random
-import ./heading { Event, Heading, Order, Refusal, keeps_rules }
+import ./heading { Event, Heading, Order, Refusal, digs_a_week, keeps_rules }
 import ./meeting { Joint, find_joint, touch }
 import ./mountain { Known, Mountain, Rock, Side, length }
 import ./units { Micrometres, decimetre }
@@ -60,9 +60,11 @@ pub fn Game.known(self) -> Known {
   Known { west: @west.known_depth(), east: @east.known_depth() }
 }
 
+pub spec fn Game.is_through(self) -> Bool { touch(@west.passage.course, @east.passage.course) }
+
 // None while the game goes on.
 pub fn Game.outcome(self) -> Outcome? {
-  claim (result is some(:breakthrough(_))) == touch(@west.passage.course, @east.passage.course)
+  claim (result is some(:breakthrough(_))) == @is_through()
   claim if result is none { @weeks_worked < @deadline }
   claim if result is some(:out_of_time) { @weeks_worked >= @deadline }
 
@@ -81,6 +83,21 @@ pub fn Game.play_week(edit self, orders: Orders) -> News {
   // A legal pair of orders is always accepted, and takes one week.
   claim succeeds == ((old @west).can_do(orders.west) and (old @east).can_do(orders.east))
   claim if succeeds { @weeks_worked == old @weeks_worked + 1 }
+  claim if succeeds and orders.west == :dig {
+    digs_a_week(
+      old @west,
+      @west,
+      result.west,
+      touch(@west.passage.course, old @east.passage.course),
+    )
+  }
+
+  claim if succeeds
+      and orders.east == :dig
+      and not touch(@west.passage.course, old @east.passage.course) {
+    digs_a_week(old @east, @east, result.east, @is_through())
+  }
+
   claim if succeeds and result.west.has(:burst) {
     @mountain.is_unknown_fault(:west, @west.depth() - 1, reached(old @west, old @east))
   }

@@ -1,6 +1,6 @@
 // One crew's end of the works, and what a week's order does there.
 import random { Rng }
-import ./meeting { find_joint, separation }
+import ./meeting { find_joint, separation, touch }
 import ./mountain { Band, Known, Mountain, Rock, Side, length }
 import ./passage { Fix, Passage, continues }
 import ./units { Micrometres }
@@ -55,6 +55,7 @@ pub type Heading {
   // No rubble vanishes, and there's never more inside than the siding holds.
   claim @rubble + @hauled == @passage.course.size and 0 <= @rubble <= siding_loads
   claim @is_downhill or @water == 0
+  claim @passage.course.size <= length
   claim every method { continues(@passage.course, old @passage.course) }
   // Rock that's been probed stays probed.
   claim @probed_to <= min(@passage.course.size + probe_reach, length)
@@ -122,6 +123,10 @@ pub fn Heading.work(
 ) -> List<Event> {
   proved require @refusal(order) is none
   claim keeps_rules(old self, self, order)
+  claim if order == :dig {
+    digs_a_week(old self, self, result, touch(@passage.course, other))
+  }
+
   claim if result.has(:burst) { mountain.is_unknown_fault(@side, @depth() - 1, known) }
 
   spare_wagons = @clear_siding()
@@ -152,6 +157,18 @@ pub spec fn keeps_rules(before: Heading, after: Heading, order: Order) -> Bool {
       or (after.passage.course == before.passage.course and after.hauled == before.hauled))
 }
 
+// A week's digging makes 16 to 60 m, unless a breakthrough, a burst or daylight cuts it short. The
+// news gives the metres made.
+pub spec fn digs_a_week(before: Heading, after: Heading, news: [Event], is_through: Bool) -> Bool {
+  metres = after.passage.course.size - before.passage.course.size
+  is_cut_short =
+    is_through or (news.has(:burst) and metres > 0) or after.passage.course.size == length
+  (metres >= 16 or is_cut_short)
+    and metres <= 60
+    and news.first() is some(:dug(told))
+    and told == metres
+}
+
 spec fn is_open(heading: Heading) -> Bool { heading.walls.fall_weeks == 0 and heading.water < 250 }
 
 // The wagons run whatever the order is. Returns how many more loads they could take this week.
@@ -171,7 +188,9 @@ fn Heading.dig(
   other: [Micrometres],
 ) -> List<Event> {
   require spare_wagons >= 0
+  proved require spare_wagons + siding_loads - @rubble >= 16
   claim 0 <= @hauled - old @hauled <= spare_wagons
+  claim digs_a_week(old self, self, result, touch(@passage.course, other))
   claim if result.has(:burst) { mountain.is_unknown_fault(@side, @depth() - 1, known) }
 
   start = @depth()
@@ -183,6 +202,9 @@ fn Heading.dig(
 
   while minutes > 0 and not @touches(other) {
     invariant not events.has(:burst)
+    invariant 5760 - 360 * (@depth() - start) <= minutes <= 8640 - 144 * (@depth() - start)
+    invariant 0 <= @depth() - start <= 60
+    invariant wagons + @hauled == spare_wagons + old @hauled
 
     if @obstacle(wagons) is some(obstacle) {
       events.push(obstacle)
@@ -221,6 +243,7 @@ fn Heading.obstacle(self, wagons: Int) -> Event? {
 
 fn Heading.dig_metre(edit self, rock: Rock, edit wagons: Int) {
   proved require wagons > 0 or @rubble < siding_loads
+  proved require @depth() < length
 
   @passage.advance()
   @walls.expose(rock)
