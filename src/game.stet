@@ -1,6 +1,6 @@
 // The contract: two headings, a deadline and a fee.
 import random
-import ./heading { Event, Heading, Order, Refusal, digs_a_week, keeps_rules }
+import ./heading { Event, Heading, Order, Refusal, keeps_rules, works_a_week }
 import ./meeting { Joint, find_joint, touch }
 import ./mountain { Known, Mountain, Rock, Side, length }
 import ./units { Micrometres, decimetre }
@@ -83,19 +83,12 @@ pub fn Game.play_week(edit self, orders: Orders) -> News {
   // A legal pair of orders is always accepted, and takes one week.
   claim succeeds == ((old @west).can_do(orders.west) and (old @east).can_do(orders.east))
   claim if succeeds { @weeks_worked == old @weeks_worked + 1 }
-  claim if succeeds and orders.west == :dig {
-    digs_a_week(
-      old @west,
-      @west,
-      result.west,
-      touch(@west.passage.course, old @east.passage.course),
-    )
+  claim if succeeds {
+    works_a_week(old @west, @west, orders.west, result.west, @mountain, old @east.passage.course)
   }
 
-  claim if succeeds
-      and orders.east == :dig
-      and not touch(@west.passage.course, old @east.passage.course) {
-    digs_a_week(old @east, @east, result.east, @is_through())
+  claim if succeeds and not touch(@west.passage.course, old @east.passage.course) {
+    works_a_week(old @east, @east, orders.east, result.east, @mountain, @west.passage.course)
   }
 
   claim if succeeds and result.west.has(:burst) {

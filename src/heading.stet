@@ -123,10 +123,7 @@ pub fn Heading.work(
 ) -> List<Event> {
   proved require @refusal(order) is none
   claim keeps_rules(old self, self, order)
-  claim if order == :dig {
-    digs_a_week(old self, self, result, touch(@passage.course, other))
-  }
-
+  claim works_a_week(old self, self, order, result, mountain, other)
   claim if result.has(:burst) { mountain.is_unknown_fault(@side, @depth() - 1, known) }
 
   spare_wagons = @clear_siding()
@@ -157,9 +154,24 @@ pub spec fn keeps_rules(before: Heading, after: Heading, order: Order) -> Bool {
       or (after.passage.course == before.passage.course and after.hauled == before.hauled))
 }
 
+// What a week has to do to a heading, if its crew works.
+pub spec fn works_a_week(
+  before: Heading,
+  after: Heading,
+  order: Order,
+  news: [Event],
+  mountain: Mountain,
+  other: [Micrometres],
+) -> Bool {
+  is_through = touch(after.passage.course, other)
+  (order != :dig or digs_a_week(before, after, news, is_through))
+    and (order == :line or opens_leaks(before, after, mountain))
+    and (is_through or not after.is_downhill or gathers_water(before, after, order, news))
+}
+
 // A week's digging makes 16 to 60 m, unless a breakthrough, a burst or daylight cuts it short. The
 // news gives the metres made.
-pub spec fn digs_a_week(before: Heading, after: Heading, news: [Event], is_through: Bool) -> Bool {
+spec fn digs_a_week(before: Heading, after: Heading, news: [Event], is_through: Bool) -> Bool {
   metres = after.passage.course.size - before.passage.course.size
   is_cut_short =
     is_through or (news.has(:burst) and metres > 0) or after.passage.course.size == length
@@ -167,6 +179,20 @@ pub spec fn digs_a_week(before: Heading, after: Heading, news: [Event], is_throu
     and metres <= 60
     and news.first() is some(:dug(told))
     and told == metres
+}
+
+// Each new metre leaks as its rock does, and the old leaks go on.
+spec fn opens_leaks(before: Heading, after: Heading, mountain: Mountain) -> Bool {
+  dug = range_list(before.passage.course.size, after.passage.course.size)
+  opened = dug.sum(depth => mountain.leaks_at(before.side, depth))
+  after.walls.leaks() == before.walls.leaks() + opened
+}
+
+// All that leaks or bursts in stays at the face, but for what the pumps lift.
+spec fn gathers_water(before: Heading, after: Heading, order: Order, news: [Event]) -> Bool {
+  inrush = if news.has(:burst) { 300 } else { 0 }
+  lifted = if order == :pump { 400 } else { 40 }
+  after.water == max(before.water + after.walls.leaks() + inrush - lifted, 0)
 }
 
 spec fn is_open(heading: Heading) -> Bool { heading.walls.fall_weeks == 0 and heading.water < 250 }
@@ -191,6 +217,7 @@ fn Heading.dig(
   proved require spare_wagons + siding_loads - @rubble >= 16
   claim 0 <= @hauled - old @hauled <= spare_wagons
   claim digs_a_week(old self, self, result, touch(@passage.course, other))
+  claim opens_leaks(old self, self, mountain)
   claim if result.has(:burst) { mountain.is_unknown_fault(@side, @depth() - 1, known) }
 
   start = @depth()
@@ -202,6 +229,7 @@ fn Heading.dig(
 
   while minutes > 0 and not @touches(other) {
     invariant not events.has(:burst)
+    invariant opens_leaks(old self, self, mountain)
     invariant 5760 - 360 * (@depth() - start) <= minutes <= 8640 - 144 * (@depth() - start)
     invariant 0 <= @depth() - start <= 60
     invariant wagons + @hauled == spare_wagons + old @hauled

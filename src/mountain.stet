@@ -71,6 +71,11 @@ fn bands(edit rng: Rng) -> List<Rock> {
 // The rock that a crew meets when it has dug `depth` metres from its portal.
 pub fn Mountain.rock_at(self, side: Side, depth: Int) -> Rock { @rocks[side.from_west(depth)] }
 
+pub spec fn Mountain.leaks_at(self, side: Side, depth: Int) -> Int {
+  at = if side == :west { depth } else { length - 1 - depth }
+  if 0 <= at < length { @rocks[at].leaks } else { 0 }
+}
+
 pub fn Mountain.is_suspect(self, side: Side, depth: Int) -> Bool {
   @suspected_faults.any(stretch => stretch.from <= side.from_west(depth) < stretch.to)
 }

@@ -29,6 +29,9 @@ pub fn Walls.weak_metres(self) -> Int { @bare.count(metre => metre.rock.stands i
 // Barrels a week.
 pub fn Walls.inflow(self) -> Int { @bare.sum(metre => metre.rock.leaks) }
 
+// The same total for claims, where it can't overflow.
+pub spec fn Walls.leaks(self) -> Int { @bare.sum(metre => metre.rock.leaks) }
+
 // How many more weeks the roof is sure to stand, or none if it always will.
 pub fn Walls.safe_weeks(self) -> Int? { @bare.filter_map(metre => metre.safe_weeks()).min() }
 
