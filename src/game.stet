@@ -91,6 +91,10 @@ pub fn Game.play_week(edit self, orders: Orders) -> News {
     works_a_week(old @east, @east, orders.east, result.east, @mountain, @west.passage.course)
   }
 
+  claim if succeeds and touch(@west.passage.course, old @east.passage.course) {
+    identical(@east, old @east) and result.east.is_empty()
+  }
+
   claim if succeeds and result.west.has(:burst) {
     @mountain.is_unknown_fault(:west, @west.depth() - 1, reached(old @west, old @east))
   }

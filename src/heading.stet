@@ -1,6 +1,6 @@
 // One crew's end of the works, and what a week's order does there.
 import random { Rng }
-import ./meeting { find_joint, separation, touch }
+import ./meeting { find_joint, separation, stops_at_first_touch, touch }
 import ./mountain { Band, Known, Mountain, Rock, Side, length }
 import ./passage { Fix, Passage, continues }
 import ./units { Micrometres }
@@ -164,7 +164,8 @@ pub spec fn works_a_week(
   other: [Micrometres],
 ) -> Bool {
   is_through = touch(after.passage.course, other)
-  (order != :dig or digs_a_week(before, after, news, is_through))
+  stops_at_first_touch(after.passage.course, before.passage.course, other)
+    and (order != :dig or digs_a_week(before, after, news, is_through))
     and (order == :line or opens_leaks(before, after, mountain))
     and (is_through or not after.is_downhill or gathers_water(before, after, order, news))
 }
@@ -218,6 +219,7 @@ fn Heading.dig(
   claim 0 <= @hauled - old @hauled <= spare_wagons
   claim digs_a_week(old self, self, result, touch(@passage.course, other))
   claim opens_leaks(old self, self, mountain)
+  claim stops_at_first_touch(@passage.course, old @passage.course, other)
   claim if result.has(:burst) { mountain.is_unknown_fault(@side, @depth() - 1, known) }
 
   start = @depth()
@@ -229,6 +231,7 @@ fn Heading.dig(
 
   while minutes > 0 and not @touches(other) {
     invariant not events.has(:burst)
+    invariant stops_at_first_touch(@passage.course, old @passage.course, other)
     invariant opens_leaks(old self, self, mountain)
     invariant 5760 - 360 * (@depth() - start) <= minutes <= 8640 - 144 * (@depth() - start)
     invariant 0 <= @depth() - start <= 60

@@ -31,6 +31,20 @@ spec fn spans_meet(from: Int, to: Int, other_from: Int, other_to: Int) -> Bool {
   from <= other_to and other_from <= to
 }
 
+// Each metre that's been added to `earlier` was begun while the passages were still apart.
+pub spec fn stops_at_first_touch(
+  course: [Micrometres],
+  earlier: [Micrometres],
+  other: [Micrometres],
+) -> Bool {
+  every depth in earlier.size..course.size { not touch(course[..depth], other) }
+}
+
+// So either crew can put its own passage first.
+pub proof fn touch_is_mutual(west: [Micrometres], east: [Micrometres]) {
+  claim touch(west, east) == touch(east, west)
+}
+
 pub fn find_joint(west: [Micrometres], east: [Micrometres]) -> Joint? {
   claim (result is not none) == touch(west, east)
 
