@@ -2,6 +2,7 @@
 import ./game { Game }
 import ./mountain { Rock, length }
 import ./units { Micrometres, metre }
+import ./wording { announces_breakthrough }
 
 const column_metres = 30
 const columns = length / column_metres
@@ -38,6 +39,8 @@ data Point { column: Int, north: Micrometres, mark: Text }
 
 // Where the passages really ran, seen from above. This is only for when the game is over.
 pub fn true_plan(west: [Micrometres], east: [Micrometres]) -> List<Text> {
+  claim not announces_breakthrough(result)
+
   points = plot(west, east)
   top = max(points.map(point => point.north).max() else return [], 0)
   bottom = min(points.map(point => point.north).min() else return [], 0)
@@ -48,6 +51,8 @@ pub fn true_plan(west: [Micrometres], east: [Micrometres]) -> List<Text> {
     "Where the passages really ran, in metres north and south of the line:",
   ]
   for row in reverse row_at(bottom, row_metres)..row_at(top, row_metres) + 1 {
+    invariant not announces_breakthrough(lines)
+
     var marks: List<Text> = List.filled(columns, if row == 0 { "-" } else { " " })
     for point in points.filter(point => row_at(point.north, row_metres) == row) {
       marks[point.column] = if marks[point.column] == ">" { "*" } else { point.mark }

@@ -34,6 +34,8 @@ pub fn Game.new(seed: u32) -> Game {
 
 // The seed decides the crews' luck.
 pub fn Game.under(take mountain: Mountain, seed: u32) -> Game {
+  claim result.goes_on()
+
   Game {
     west: Heading(:west, mountain, random.stream(seed, 1)),
     east: Heading(:east, mountain, random.stream(seed, 2)),
@@ -62,6 +64,8 @@ pub fn Game.known(self) -> Known {
 
 pub spec fn Game.is_through(self) -> Bool { touch(@west.passage.course, @east.passage.course) }
 
+pub spec fn Game.goes_on(self) -> Bool { not @is_through() and @weeks_worked < @deadline }
+
 // None while the game goes on.
 pub fn Game.outcome(self) -> Outcome? {
   claim (result is some(:breakthrough(_))) == @is_through()
@@ -74,6 +78,10 @@ pub fn Game.outcome(self) -> Outcome? {
 
 fn Game.joint(self) -> Joint? { find_joint(@west.passage.course, @east.passage.course) }
 
+pub spec fn Game.allows(self, orders: Orders) -> Bool {
+  @west.can_do(orders.west) and @east.can_do(orders.east)
+}
+
 // The west crew works first, so the east crew digs with what it has learned. If it breaks through,
 // the east crew has nothing left to do.
 pub fn Game.play_week(edit self, orders: Orders) -> News {
@@ -81,7 +89,7 @@ pub fn Game.play_week(edit self, orders: Orders) -> News {
   claim if fails { identical(self, old self) }
 
   // A legal pair of orders is always accepted, and takes one week.
-  claim succeeds == ((old @west).can_do(orders.west) and (old @east).can_do(orders.east))
+  claim succeeds == (old self).allows(orders)
   claim if succeeds { @weeks_worked == old @weeks_worked + 1 }
   claim if succeeds {
     works_a_week(old @west, @west, orders.west, result.west, @mountain, old @east.passage.course)

@@ -18,6 +18,8 @@ fn main() -> u8 {
 }
 
 fn play(seed: u32) {
+  claim after session.answer(_, _) returned reply { print(reply.lines) called }
+
   var game = Game(seed), input = io.stdin()
   print(session.opening(game, seed))
   while input.read_line() is some(line) {
@@ -28,5 +30,7 @@ fn play(seed: u32) {
 }
 
 fn print(lines: [Text]) {
+  claim io.printed() == lines.flat_map(line => "{line}\n".bytes)
+
   for line in lines { Console.print(line) }
 }

@@ -8,18 +8,24 @@ import ./mountain { Known, Mountain, Side, length }
 import ./units { Micrometres, metre }
 import ./walls { Walls }
 import ./water { flood_level, wading_level }
-import ./wording
+import ./wording { announces_breakthrough }
 
 const warning_metres = 60  // The most that a crew can dig in a week.
 
 pub fn weekly(game: Game) -> List<Text> {
+  claim not announces_breakthrough(result)
+
   var lines: List<Text> = ["", "== Week {game.weeks_worked + 1} of {game.deadline} =="]
   lines.push(charts.section(game))
   for side in Side.all {
+    invariant not announces_breakthrough(lines)
+
     heading = game.heading(side)
     fix = heading.passage.fix
     lines.push("{side.title}  {wording.distance(fix.distance)} in, {wording.offset(fix.offset)}")
     for condition in conditions(heading, game.mountain, game.known()) {
+      invariant not announces_breakthrough(lines)
+
       lines.push("      {condition}")
     }
   }

@@ -4,8 +4,10 @@ import ./command
 import ./game { Game, Orders }
 import ./report
 import ./story
+import ./wording { announces_breakthrough }
 
 const help: Str = embed "help.txt"
+const help_lines: List<Text> = help.lines().map(text => "{text}") + charts.section_key()
 
 pub data Reply { lines: List<Text>, is_last: Bool = false }
 
@@ -14,6 +16,15 @@ pub fn opening(game: Game, seed: u32) -> List<Text> {
 }
 
 pub fn answer(edit game: Game, line: Str) -> Reply {
+  proved require game.goes_on()
+  claim announces_breakthrough(result.lines) == game.is_through()
+  claim result.is_last == (not game.goes_on() or command.parse(line) returns :quit)
+
+  // A week passes exactly when the line gives a legal pair of orders.
+  claim game.weeks_worked
+    == old game.weeks_worked
+      + if command.parse(line) returns :work(orders) and (old game).allows(orders) { 1 } else { 0 }
+
   asked = command.parse(line) catch mistake { return Reply { lines: [mistake.message] } }
   match asked {
     :work(orders) => work(edit game, orders)
@@ -22,12 +33,15 @@ pub fn answer(edit game: Game, line: Str) -> Reply {
       Reply { lines: ["{side.title}: {report.steering(game.heading(side).passage.aim)}"] }
     }
     :report => Reply { lines: report.weekly(game) }
-    :help => Reply { lines: help.lines().map(text => "{text}") + charts.section_key() }
+    :help => Reply { lines: help_lines }
     :quit => Reply { lines: ["You leave the mountain to someone else."], is_last: true }
   }
 }
 
 fn work(edit game: Game, orders: Orders) -> Reply {
+  proved require game.goes_on()
+  claim announces_breakthrough(result.lines) == game.is_through()
+
   news = story.news(game.play_week(orders)) catch refused {
     return Reply {
       lines: ["{refused.side.title}: {refused.reason.message}", "Give both orders again."],

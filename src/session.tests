@@ -2,7 +2,7 @@
 import random
 import ./heading { Order }
 import ./logbook { Logbook, haphazard_orders }
-import ./mountain { Mountain, Side, length }
+import ./mountain { Mountain, Rock, Side, length }
 
 // Reads a printed figure, such as "(±1.5)", as micrometres.
 fn figure(word: Str) -> Int {
@@ -171,10 +171,32 @@ test "a report warns exactly of unknown suspect rock ahead, and so of every burs
   }
 }
 
+fn game_in(rock: Rock, seed: u32 = 1) -> Game {
+  Game.under(Mountain { rocks: List.filled(length, rock), high_portal: :east }, seed)
+}
+
 test "the ending says that the faces had passed only if they had" {
   (last_orders, along) =
     each(("rest", "were 24 m short"), ("dig rest", "were level"), ("dig", "had passed by 24 m"))
-  var game = Game.under(Mountain { rocks: List.filled(length, :granite), high_portal: :east }, 1)
+  var game = game_in(:granite)
   ending = type_lines(edit game, "rest, ".repeat(10) + "dig, ".repeat(37) + last_orders)
   expect ending.join("\n").contains("\nYour faces {along}, and stood ")
+}
+
+test "a breakthrough in the last week counts, and is paid for" {
+  var game = game_in(:sandstone)
+  ending = type_lines(edit game, "r, ".repeat(3) + "d, d, d, s, ".repeat(6) + "d, d")
+  expect ending[..11].join("\n") == """
+    West: Dug about 16 m.
+
+    == BREAKTHROUGH in week 29 of 29 ==
+    A drill slips into empty air, 922 m from the west portal, and every lamp
+    leans in the draught. You can hardly find the seam.
+
+      Contract                 10,000
+      0 weeks early                 0
+      Centres 0.4 m apart        -800
+      0 m dug in vain               0
+      Your fee, in pounds       9,200
+    """
 }

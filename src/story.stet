@@ -6,7 +6,7 @@ import ./meeting { Joint, width }
 import ./mountain { Band, Stretch, length }
 import ./passage { face_offset }
 import ./units { decimetre, metre }
-import ./wording
+import ./wording { announces_breakthrough }
 
 pub fn commission(game: Game, seed: u32) -> List<Text> {
   high = game.mountain.high_portal
@@ -29,6 +29,8 @@ fn suspicion(stretch: Stretch) -> Text {
 }
 
 pub fn news(news: News) -> List<Text> {
+  claim not announces_breakthrough(result)
+
   news.west.map(event => "West: {told(event)}") + news.east.map(event => "East: {told(event)}")
 }
 
@@ -61,6 +63,8 @@ fn core_log(core: [Band]) -> Text {
 }
 
 pub fn ending(game: Game, outcome: Outcome) -> List<Text> {
+  claim announces_breakthrough(result) == (outcome is :breakthrough(_))
+
   lines = match outcome {
     :breakthrough(joint) => breakthrough(game, joint)
     :out_of_time => out_of_time(game)

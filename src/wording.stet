@@ -29,3 +29,7 @@ pub fn offset(estimate: Estimate) -> Text {
 }
 
 pub fn weeks(count: Int) -> Text { count.with_noun("week", "weeks") }
+
+pub spec fn announces_breakthrough(lines: [Text]) -> Bool {
+  any line in lines { line.starts_with("== BREAKTHROUGH") }
+}
