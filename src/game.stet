@@ -25,6 +25,7 @@ pub type Game {
   // Only the crew that starts from the high portal digs downhill.
   claim @west.is_downhill == (@mountain.high_portal == :west)
   claim @east.is_downhill == (@mountain.high_portal == :east)
+  claim @mountain.suspects_every_fault()
   claim every method { @mountain == old @mountain and @deadline == old @deadline }
 
 pub fn Game.new(seed: u32) -> Game {
@@ -34,6 +35,7 @@ pub fn Game.new(seed: u32) -> Game {
 
 // The seed decides the crews' luck.
 pub fn Game.under(take mountain: Mountain, seed: u32) -> Game {
+  proved require mountain.suspects_every_fault()
   claim result.goes_on()
 
   Game {
@@ -111,6 +113,10 @@ pub fn Game.play_week(edit self, orders: Orders) -> News {
     @mountain.is_unknown_fault(:east, @east.depth() - 1, reached(@west, old @east))
   }
 
+  // The report warns of such rock, as `report.weekly` claims.
+  claim if succeeds and result.west.has(:burst) { (old self).nears_suspect_rock(:west) }
+  claim if succeeds and result.east.has(:burst) { (old self).nears_suspect_rock(:east) }
+
   if @west.refusal(orders.west) is some(reason) { fail Refused { side: :west, reason } }
   if @east.refusal(orders.east) is some(reason) { fail Refused { side: :east, reason } }
 
@@ -128,9 +134,19 @@ spec fn reached(west: Heading, east: Heading) -> Known {
   }
 }
 
+// One of the 60 metres ahead of this face is suspect, and neither crew has dug or probed it.
+pub spec fn Game.nears_suspect_rock(self, side: Side) -> Bool {
+  @mountain.is_suspect_ahead(side, @heading(side).depth(), reached(@west, @east))
+}
+
 pub fn Game.steer(edit self, side: Side, north: Micrometres?) {
   claim @west.passage.course == old @west.passage.course
   claim @east.passage.course == old @east.passage.course
+
+  // It prints no new report, so the last one's warnings have to stand.
+  claim every crew: Side {
+    @nears_suspect_rock(crew) == (old self).nears_suspect_rock(crew)
+  }
 
   match side {
     :west => @west.steer(north)

@@ -125,6 +125,9 @@ pub fn Heading.work(
   claim keeps_rules(old self, self, order)
   claim works_a_week(old self, self, order, result, mountain, other)
   claim if result.has(:burst) { mountain.is_unknown_fault(@side, @depth() - 1, known) }
+  claim if result.has(:burst) and mountain.suspects_every_fault() {
+    mountain.is_suspect_ahead(@side, old @depth(), known)
+  }
 
   spare_wagons = @clear_siding()
   var events: List<Event> = match order {
@@ -221,6 +224,9 @@ fn Heading.dig(
   claim opens_leaks(old self, self, mountain)
   claim stops_at_first_touch(@passage.course, old @passage.course, other)
   claim if result.has(:burst) { mountain.is_unknown_fault(@side, @depth() - 1, known) }
+  claim if result.has(:burst) and mountain.suspects_every_fault() {
+    @depth() > old @depth() and mountain.is_suspect_and_unknown(@side, @depth() - 1, known)
+  }
 
   start = @depth()
   var events = List<Event>(), wagons = spare_wagons, minutes = minutes_a_week

@@ -40,8 +40,12 @@ pub data Mountain {
 
 // Every fault lies in a suspected stretch, but one suspicion in three is a false alarm.
 pub fn Mountain.new(edit rng: Rng) -> Mountain {
+  claim result.suspects_every_fault()
+
   var rocks = bands(edit rng), suspected_faults = List<Stretch>()
   for earliest in [150, 670, 1190] {
+    invariant covers_faults(suspected_faults, rocks)
+
     from = earliest + 10 * rng.between(0, 25)
     to = from + 200
     suspected_faults.push(Stretch { from, to })
@@ -49,7 +53,11 @@ pub fn Mountain.new(edit rng: Rng) -> Mountain {
 
     thickness = rng.between(30, 45)
     start = rng.between(from, to - thickness)
-    for at in start..start + thickness { rocks[at] = :fault }
+    for at in start..start + thickness {
+      invariant covers_faults(suspected_faults, rocks)
+
+      rocks[at] = :fault
+    }
   }
 
   Mountain { rocks, high_portal: Side.all[rng.below(2)], suspected_faults }
@@ -57,6 +65,8 @@ pub fn Mountain.new(edit rng: Rng) -> Mountain {
 
 // The kinds of rock are dealt like cards, so that no mountain is all granite or all shale.
 fn bands(edit rng: Rng) -> List<Rock> {
+  claim not result.has(:fault)
+
   var rocks = List<Rock>()
   while rocks.size < length {
     var kinds = [Rock.granite, :limestone, :sandstone, :shale]
@@ -78,6 +88,27 @@ pub spec fn Mountain.leaks_at(self, side: Side, depth: Int) -> Int {
 
 pub fn Mountain.is_suspect(self, side: Side, depth: Int) -> Bool {
   @suspected_faults.any(stretch => stretch.from <= side.from_west(depth) < stretch.to)
+}
+
+// `at` counts from the west.
+spec fn any_covers(stretches: [Stretch], at: Int) -> Bool {
+  any stretch in stretches { stretch.from <= at < stretch.to }
+}
+
+spec fn covers_faults(stretches: [Stretch], rocks: [Rock]) -> Bool {
+  every at, rock in rocks { rock != :fault or any_covers(stretches, at) }
+}
+
+pub spec fn Mountain.suspects_every_fault(self) -> Bool { covers_faults(@suspected_faults, @rocks) }
+
+// One of the 60 metres ahead of a face is both suspect and unknown.
+pub spec fn Mountain.is_suspect_ahead(self, side: Side, depth: Int, known: Known) -> Bool {
+  any ahead in depth..depth + 60 { @is_suspect_and_unknown(side, ahead, known) }
+}
+
+pub spec fn Mountain.is_suspect_and_unknown(self, side: Side, depth: Int, known: Known) -> Bool {
+  at = if side == :west { depth } else { length - 1 - depth }
+  any_covers(@suspected_faults, at) and known.west <= at < length - known.east
 }
 
 // Whether any metre is known of the fault that a crew strikes at `depth`.

@@ -11,25 +11,17 @@ import ./water { flood_level, wading_level }
 import ./wording { announces_breakthrough }
 
 const warning_metres = 60  // The most that a crew can dig in a week.
+const fault_warning = "The geologist suspects a fault in the unprobed rock just ahead."
 
 pub fn weekly(game: Game) -> List<Text> {
   claim not announces_breakthrough(result)
+  claim warns_of_fault(result, :west) == game.nears_suspect_rock(:west)
+  claim warns_of_fault(result, :east) == game.nears_suspect_rock(:east)
 
   var lines: List<Text> = ["", "== Week {game.weeks_worked + 1} of {game.deadline} =="]
   lines.push(charts.section(game))
-  for side in Side.all {
-    invariant not announces_breakthrough(lines)
-
-    heading = game.heading(side)
-    fix = heading.passage.fix
-    lines.push("{side.title}  {wording.distance(fix.distance)} in, {wording.offset(fix.offset)}")
-    for condition in conditions(heading, game.mountain, game.known()) {
-      invariant not announces_breakthrough(lines)
-
-      lines.push("      {condition}")
-    }
-  }
-
+  lines.append(crew(game, :west))
+  lines.append(crew(game, :east))
   lines.push(gap(game))
   if listen(game.west.passage.course, game.east.passage.course) is some(heard) {
     lines.append(hammers(heard))
@@ -38,7 +30,32 @@ pub fn weekly(game: Game) -> List<Text> {
   lines + ["Orders for west and east?"]
 }
 
+// The warning comes two lines below the crew's name.
+spec fn warns_of_fault(lines: [Text], side: Side) -> Bool {
+  any at in 0..lines.size - 2 {
+    lines[at].starts_with(side.title)
+      and lines[at + 2] == "      The geologist suspects a fault in the unprobed rock just ahead."
+  }
+}
+
+fn crew(game: Game, side: Side) -> List<Text> {
+  claim result.size >= 2 and result[0].starts_with(side.title)
+  claim every at in 1..result.size { result[at].starts_with(" ") }
+  claim warns_of_fault(result, side) == game.nears_suspect_rock(side)
+
+  heading = game.heading(side)
+  fix = heading.passage.fix
+  position: List<Text> = [
+    "{side.title}  {wording.distance(fix.distance)} in, {wording.offset(fix.offset)}",
+  ]
+  position + conditions(heading, game.mountain, game.known()).map(condition => "      {condition}")
+}
+
 fn conditions(heading: Heading, mountain: Mountain, known: Known) -> List<Text> {
+  claim result.size > 0
+  claim (result.get(1) == fault_warning)
+    == mountain.is_suspect_ahead(heading.side, heading.depth(), known)
+
   var lines: List<Text> = [digging(heading, mountain)]
   if ground_ahead(heading, mountain, known) is some(warning) { lines.push(warning) }
   if roof(heading.walls) is some(warning) { lines.push(warning) }
@@ -59,10 +76,12 @@ fn digging(heading: Heading, mountain: Mountain) -> Text {
 }
 
 fn ground_ahead(heading: Heading, mountain: Mountain, known: Known) -> Text? {
+  claim (result == fault_warning) == mountain.is_suspect_ahead(heading.side, heading.depth(), known)
+
   depth = heading.depth()
   for ahead in depth..depth + warning_metres {
     if mountain.is_suspect(heading.side, ahead) and not known.has(heading.side, ahead) {
-      return "The geologist suspects a fault in the unprobed rock just ahead."
+      return fault_warning
     }
   }
 

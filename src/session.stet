@@ -12,6 +12,8 @@ const help_lines: List<Text> = help.lines().map(text => "{text}") + charts.secti
 pub data Reply { lines: List<Text>, is_last: Bool = false }
 
 pub fn opening(game: Game, seed: u32) -> List<Text> {
+  claim ends_with(result, report.weekly(game))
+
   story.commission(game, seed) + charts.section_key() + report.weekly(game)
 }
 
@@ -19,6 +21,11 @@ pub fn answer(edit game: Game, line: Str) -> Reply {
   proved require game.goes_on()
   claim announces_breakthrough(result.lines) == game.is_through()
   claim result.is_last == (not game.goes_on() or command.parse(line) returns :quit)
+
+  // Each new week opens with its report.
+  claim if game.goes_on() and game.weeks_worked != old game.weeks_worked {
+    ends_with(result.lines, report.weekly(game))
+  }
 
   // A week passes exactly when the line gives a legal pair of orders.
   claim game.weeks_worked
@@ -36,6 +43,10 @@ pub fn answer(edit game: Game, line: Str) -> Reply {
     :help => Reply { lines: help_lines }
     :quit => Reply { lines: ["You leave the mountain to someone else."], is_last: true }
   }
+}
+
+spec fn ends_with(lines: [Text], last: [Text]) -> Bool {
+  last.size <= lines.size and lines[lines.size - last.size..] == last
 }
 
 fn work(edit game: Game, orders: Orders) -> Reply {
