@@ -1,6 +1,6 @@
 // One crew's end of the works, and what a week's order does there.
 import random { Rng }
-import ./meeting { find_joint, separation, stops_at_first_touch, touch }
+import ./meeting { find_joint, separation, stops_at_first_touch, touch, true_separation }
 import ./mountain { Band, Known, Mountain, Rock, Side, length }
 import ./passage { Fix, Passage, continues }
 import ./units { Micrometres }
@@ -169,6 +169,7 @@ pub spec fn works_a_week(
   is_through = touch(after.passage.course, other)
   stops_at_first_touch(after.passage.course, before.passage.course, other)
     and (order != :dig or digs_a_week(before, after, news, is_through))
+    and finds_passage(before, order, news, other)
     and (order == :line or opens_leaks(before, after, mountain))
     and (is_through or not after.is_downhill or gathers_water(before, after, order, news))
 }
@@ -183,6 +184,15 @@ spec fn digs_a_week(before: Heading, after: Heading, news: [Event], is_through: 
     and metres <= 60
     and news.first() is some(:dug(told))
     and told == metres
+}
+
+// A probe finds the other passage exactly when the faces are level or past, and says where it is.
+spec fn finds_passage(before: Heading, order: Order, news: [Event], other: [Micrometres]) -> Bool {
+  course = before.passage.course
+  is_found = any event in news { event is :found_passage(_) }
+  is_found == (order == :probe and course.size + other.size >= length) and every event in news {
+    if event is :found_passage(north) { north == true_separation(course, other) }
+  }
 }
 
 // Each new metre leaks as its rock does, and the old leaks go on.
@@ -222,6 +232,7 @@ fn Heading.dig(
   claim 0 <= @hauled - old @hauled <= spare_wagons
   claim digs_a_week(old self, self, result, touch(@passage.course, other))
   claim opens_leaks(old self, self, mountain)
+  claim every event in result { event is not :found_passage(_) }
   claim stops_at_first_touch(@passage.course, old @passage.course, other)
   claim if result.has(:burst) { mountain.is_unknown_fault(@side, @depth() - 1, known) }
   claim if result.has(:burst) and mountain.suspects_every_fault() {
@@ -237,6 +248,7 @@ fn Heading.dig(
 
   while minutes > 0 and not @touches(other) {
     invariant not events.has(:burst)
+    invariant every event in events { event is not :found_passage(_) }
     invariant stops_at_first_touch(@passage.course, old @passage.course, other)
     invariant opens_leaks(old self, self, mountain)
     invariant 5760 - 360 * (@depth() - start) <= minutes <= 8640 - 144 * (@depth() - start)

@@ -1,5 +1,5 @@
 // What the crews hear when they hammer signals to each other at the end of a week.
-import ./meeting { separation }
+import ./meeting { separation, true_separation }
 import ./mountain { length }
 import ./units { Micrometres, metre }
 
@@ -16,13 +16,18 @@ pub data Hammers {
 
 pub fn listen(west: [Micrometres], east: [Micrometres]) -> Hammers? {
   spec rock_between = max(length - west.size - east.size, 0) * metre
-  spec aside = separation(west, east)
+  spec aside = true_separation(west, east)
   claim (result is none)
     == (rock_between * rock_between + aside * aside > 120 * metre * 120 * metre)
   claim if result is some(heard) {
     heard.have_passed == (west.size + east.size > length)
       and (heard.bearing != :north or aside > 0)
       and (heard.bearing != :south or aside < 0)
+  }
+
+  // A side is given exactly when it's off by more than a metre and a fortieth of the rock between.
+  claim if result is some(heard) {
+    (heard.bearing is not none) == (aside.abs() > 1_000_000 + rock_between / 40)
   }
 
   gap = length - west.size - east.size

@@ -69,6 +69,53 @@ fn step_at(depth: Int, offset: Micrometres, east: [Micrometres]) -> Micrometres?
 // How far north of this passage's face the other passage is: its face if that's still ahead, and
 // otherwise the part of it that's abreast.
 pub fn separation(course: [Micrometres], other: [Micrometres]) -> Micrometres {
+  claim result == true_separation(course, other)
+
   reach = min(other.size, length - course.size)
   face_offset(other[..reach]) - face_offset(course)
+}
+
+// The same, by where things are on the ground. The other's metre j runs from length - j - 1 to
+// length - j, so this is the metre that begins level with the face, or else the last one dug.
+pub spec fn true_separation(course: [Micrometres], other: [Micrometres]) -> Int {
+  level = length - 1 - course.size
+  nearest = if level < other.size { level } else { other.size - 1 }
+  offset_at(other, nearest) - offset_at(course, course.size - 1)
+}
+
+// Behind a passage's first metre is its portal, which is on the planned line.
+spec fn offset_at(course: [Micrometres], depth: Int) -> Int {
+  if 0 <= depth < course.size { course[depth] } else { 0 }
+}
+
+// No metre lies more than a quarter of a metre to the side of the one before.
+pub spec fn is_unbroken(course: [Micrometres]) -> Bool {
+  every depth in 0..course.size {
+    -250_000 <= course[depth] - offset_at(course, depth - 1) <= 250_000
+  }
+}
+
+// Passages can't cross without touching. So until they touch, if one crew has the other's passage
+// to its north, the other has this one's to its south, however far they've passed.
+pub proof fn sides_are_opposite(west: [Micrometres], east: [Micrometres]) {
+  require west.size <= length, east.size <= length
+  require is_unbroken(west), is_unbroken(east), not touch(west, east)
+  claim (true_separation(west, east) > 0) == (true_separation(east, west) < 0)
+  claim (true_separation(west, east) < 0) == (true_separation(east, west) > 0)
+
+  if west.size + east.size > length { stays_on_one_side(west, east, west.size - 1) }
+}
+
+// From East's face to West's metre at `depth`, there's a wall between them, on the same side.
+proof fn stays_on_one_side(west: [Micrometres], east: [Micrometres], depth: Int) {
+  require 0 <= length - east.size <= depth < west.size <= length
+  require is_unbroken(west), is_unbroken(east), not touch(west, east)
+
+  spec first = east[east.size - 1] - west[length - east.size]
+  spec here = east[length - 1 - depth] - west[depth]
+  claim (first > width and here > width) or (first < -width and here < -width)
+
+  decreases depth
+
+  if depth > length - east.size { stays_on_one_side(west, east, depth - 1) }
 }

@@ -2,6 +2,8 @@
 // Distances count from the passage's own portal, and offsets count north from the planned line.
 import random { Rng }
 import ./estimate { Estimate }
+import ./meeting { is_unbroken }
+import ./mountain { length }
 import ./units { Micrometres, metre, millimetre }
 
 // These are for each metre dug.
@@ -40,6 +42,9 @@ pub type Passage {
 }
   // The face is where the books say that it may be.
   claim @fix.distance.covers(@course.size * metre) and @fix.offset.covers(face_offset(@course))
+  // A passage bends, and never jumps aside.
+  claim @sights.skew_margin <= max_drift * @course.size
+  claim @course.size > length or is_unbroken(@course)
   // Nothing moves tunnel that's already dug.
   claim every method { continues(@course, old @course) }
 

@@ -4,6 +4,7 @@ import ./estimate { Estimate }
 import ./game { Game }
 import ./heading { Heading, siding_loads }
 import ./hearing { Hammers, listen }
+import ./meeting { sides_are_opposite, true_separation }
 import ./mountain { Known, Mountain, Side, length }
 import ./units { Micrometres, metre }
 import ./walls { Walls }
@@ -12,11 +13,25 @@ import ./wording { announces_breakthrough }
 
 const warning_metres = 60  // The most that a crew can dig in a week.
 const fault_warning = "The geologist suspects a fault in the unprobed rock just ahead."
+const passed_warning = "The sound comes through the side wall. THE CREWS HAVE PASSED EACH OTHER."
 
 pub fn weekly(game: Game) -> List<Text> {
   claim not announces_breakthrough(result)
   claim warns_of_fault(result, :west) == game.nears_suspect_rock(:west)
   claim warns_of_fault(result, :east) == game.nears_suspect_rock(:east)
+  claim tells_of_hammers(result, listen(game.west.passage.course, game.east.passage.course))
+
+  // No crew is sent the wrong way, or told that it has passed when it hasn't.
+  claim if not game.is_through() {
+    west_hears = true_separation(game.west.passage.course, game.east.passage.course)
+    east_hears = true_separation(game.east.passage.course, game.west.passage.course)
+    (not hammers_say(result, west_hears_north) or east_hears < 0 < west_hears)
+      and (not hammers_say(result, west_hears_south) or west_hears < 0 < east_hears)
+  } by {
+    sides_are_opposite(game.west.passage.course, game.east.passage.course)
+  }
+
+  claim if result.has(passed_warning) { game.west.depth() + game.east.depth() > length }
 
   var lines: List<Text> = ["", "== Week {game.weeks_worked + 1} of {game.deadline} =="]
   lines.push(charts.section(game))
@@ -132,6 +147,8 @@ fn gap(game: Game) -> Text {
 }
 
 fn hammers(heard: Hammers) -> List<Text> {
+  claim tells_of_hammers(result, heard)
+
   direction: Text = match heard.bearing {
     some(bearing) => "West hears them to the {bearing.name}, East to the {bearing.opposite().name}."
     none => "Straight ahead, as near as the ear can tell."
@@ -139,5 +156,19 @@ fn hammers(heard: Hammers) -> List<Text> {
 
   sound = "HAMMERS, {heard.loudness.name}. {direction}"
   if not heard.have_passed { return [sound] }
-  [sound, "The sound comes through the side wall. THE CREWS HAVE PASSED EACH OTHER."]
+  [sound, passed_warning]
+}
+
+const west_hears_north = "West hears them to the north, East to the south."
+const west_hears_south = "West hears them to the south, East to the north."
+
+spec fn tells_of_hammers(lines: [Text], heard: Hammers?) -> Bool {
+  hammers_say(lines, "") == (heard is not none)
+    and hammers_say(lines, west_hears_north) == (heard?.bearing == :north)
+    and hammers_say(lines, west_hears_south) == (heard?.bearing == :south)
+    and lines.has(passed_warning) == (heard?.have_passed == true)
+}
+
+spec fn hammers_say(lines: [Text], ending: Str) -> Bool {
+  any line in lines { line.starts_with("HAMMERS") and line.ends_with(ending) }
 }
