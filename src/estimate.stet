@@ -55,3 +55,9 @@ pub fn Estimate.stated(self) -> Stated {
   rounding = (@value - value * decimetre).abs()
   Stated { value, margin: (@margin + rounding).ceil_div(decimetre) }
 }
+
+// Even after rounding, a survey never makes the stated doubt grow.
+pub proof fn stated_doubt_never_grows(before: Estimate, after: Estimate) {
+  require after.refines(before)
+  claim after.stated().margin <= before.stated().margin
+}

@@ -1,6 +1,6 @@
 // The report that opens each week. It gives only what the crews could know.
 import ./charts
-import ./estimate { Estimate }
+import ./estimate { Estimate, Stated }
 import ./game { Game }
 import ./heading { Heading, siding_loads }
 import ./hearing { Hammers, listen }
@@ -9,7 +9,7 @@ import ./mountain { Known, Mountain, Side, length }
 import ./units { Micrometres, metre }
 import ./walls { Walls }
 import ./water { flood_level, wading_level }
-import ./wording { announces_breakthrough }
+import ./wording { announces_breakthrough, spelled_distance, spelled_offset }
 
 const warning_metres = 60  // The most that a crew can dig in a week.
 const fault_warning = "The geologist suspects a fault in the unprobed rock just ahead."
@@ -17,6 +17,9 @@ const passed_warning = "The sound comes through the side wall. THE CREWS HAVE PA
 
 pub fn weekly(game: Game) -> List<Text> {
   claim not announces_breakthrough(result)
+  claim any line in result { bounds_face(line, game.west) }
+  claim any line in result { bounds_face(line, game.east) }
+  claim any line in result { bounds_gap(line, game) }
   claim warns_of_fault(result, :west) == game.nears_suspect_rock(:west)
   claim warns_of_fault(result, :east) == game.nears_suspect_rock(:east)
   claim tells_of_hammers(result, listen(game.west.passage.course, game.east.passage.course))
@@ -55,6 +58,7 @@ spec fn warns_of_fault(lines: [Text], side: Side) -> Bool {
 
 fn crew(game: Game, side: Side) -> List<Text> {
   claim result.size >= 2 and result[0].starts_with(side.title)
+  claim bounds_face(result[0], game.heading(side))
   claim every at in 1..result.size { result[at].starts_with(" ") }
   claim warns_of_fault(result, side) == game.nears_suspect_rock(side)
 
@@ -136,6 +140,8 @@ fn water_outlook(barrels: Int) -> Text {
 }
 
 fn gap(game: Game) -> Text {
+  claim result.starts_with("Left") and bounds_gap(result, game)
+
   west = game.west.passage.fix.distance
   east = game.east.passage.fix.distance
   left = Estimate {
@@ -171,4 +177,29 @@ spec fn tells_of_hammers(lines: [Text], heard: Hammers?) -> Bool {
 
 spec fn hammers_say(lines: [Text], ending: Str) -> Bool {
   any line in lines { line.starts_with("HAMMERS") and line.ends_with(ending) }
+}
+
+// The line gives the books' figures for a face, and the real face is within them.
+spec fn bounds_face(line: Str, heading: Heading) -> Bool {
+  opaque
+
+  course = heading.passage.course
+  along = heading.passage.fix.distance.stated()
+  across = heading.passage.fix.offset.stated()
+  line == heading.side.title + "  " + spelled_distance(along) + " in, " + spelled_offset(across)
+    and along.covers(course.size * 1_000_000)
+    and across.covers(course.last() else 0)
+}
+
+// The rock that's really left is within the line's bounds. Apart from rounding, those are no wider
+// than the two crews' together.
+spec fn bounds_gap(line: Str, game: Game) -> Bool {
+  opaque
+
+  (west, east) = (game.west.passage, game.east.passage)
+  any left: Stated {
+    line == "Left to dig: " + spelled_distance(left) + "."
+      and left.covers((length - west.course.size - east.course.size) * 1_000_000)
+      and left.margin * 100_000 < west.fix.distance.margin + east.fix.distance.margin + 150_000
+  }
 }

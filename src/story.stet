@@ -6,7 +6,7 @@ import ./meeting { Joint, width }
 import ./mountain { Band, Stretch, length }
 import ./passage { face_offset }
 import ./units { decimetre, metre }
-import ./wording { announces_breakthrough }
+import ./wording { announces_breakthrough, spelled_sideways }
 
 pub fn commission(game: Game, seed: u32) -> List<Text> {
   high = game.mountain.high_portal
@@ -30,8 +30,26 @@ fn suspicion(stretch: Stretch) -> Text {
 
 pub fn news(news: News) -> List<Text> {
   claim not announces_breakthrough(result)
+  claim result.size == news.west.size + news.east.size
+  claim every at, event in news.west { tells_of_passage(result[at], "West: ", event) }
+  claim every at, event in news.east {
+    tells_of_passage(result[news.west.size + at], "East: ", event)
+  }
 
   news.west.map(event => "West: {told(event)}") + news.east.map(event => "East: {told(event)}")
+}
+
+// If a probe found the other passage, the line says where.
+spec fn tells_of_passage(line: Str, crew: Str, event: Event) -> Bool {
+  if event is :found_passage(north) {
+    line
+      == crew
+        + "A side hole finds the other passage! Its centre is "
+        + spelled_sideways(north)
+        + " of ours."
+  } else {
+    true
+  }
 }
 
 fn told(event: Event) -> Text {
