@@ -67,6 +67,10 @@ pub fn Passage.new(edit rng: Rng) -> Passage {
 pub fn Passage.advance(edit self) {
   claim @course.size == (old @course).size + 1
 
+  // The believed offset follows the aim alone, so it gives no hint of the real one.
+  claim @fix.offset.value
+    == @aim.clamp(old @fix.offset.value - 50_000, old @fix.offset.value + 50_000)
+
   @sights = Sights {
     ..@sights,
     skew: @sights.skew + @sights.drift,
@@ -84,6 +88,9 @@ pub fn Passage.advance(edit self) {
 // Aims for a line that's this far north of where the face is believed to be, or with none, for the
 // planned line.
 pub fn Passage.steer(edit self, north: Micrometres?) {
+  // The aim is printed, so it mustn't depend on the real offset.
+  claim @aim == if north is some(shift) { old @fix.offset.value + shift } else { 0 }
+
   @aim = if north is some(shift) { @fix.offset.value + shift } else { 0 }
 }
 

@@ -1,4 +1,6 @@
 // The report that opens each week. It gives only what the crews could know.
+part secrets
+
 import ./charts
 import ./estimate { Estimate, Stated }
 import ./game { Game }
@@ -6,6 +8,7 @@ import ./heading { Heading, siding_loads }
 import ./hearing { Hammers, listen }
 import ./meeting { sides_are_opposite, true_separation }
 import ./mountain { Known, Mountain, Side, length }
+import ./passage { Fix }
 import ./units { Micrometres, metre }
 import ./walls { Walls }
 import ./water { flood_level, wading_level }
@@ -63,11 +66,22 @@ fn crew(game: Game, side: Side) -> List<Text> {
   claim warns_of_fault(result, side) == game.nears_suspect_rock(side)
 
   heading = game.heading(side)
-  fix = heading.passage.fix
-  position: List<Text> = [
-    "{side.title}  {wording.distance(fix.distance)} in, {wording.offset(fix.offset)}",
-  ]
-  position + conditions(heading, game.mountain, game.known()).map(condition => "      {condition}")
+  details = conditions(heading, game.mountain, game.known())
+  prove (details.get(1) == fault_warning) == game.nears_suspect_rock(side)
+  paragraph(position(side, heading.passage.fix), details)
+}
+
+fn paragraph(first: Str, rest: [Text]) -> List<Text> {
+  claim result.size == 1 + rest.size and result[0] == first
+  claim every at, line in rest { result[1 + at] == "      {line}" }
+
+  var lines: List<Text> = [first]
+  for line in rest { lines.push("      {line}") }
+  lines
+}
+
+fn position(side: Side, fix: Fix) -> Text {
+  "{side.title}  {wording.distance(fix.distance)} in, {wording.offset(fix.offset)}"
 }
 
 fn conditions(heading: Heading, mountain: Mountain, known: Known) -> List<Text> {
@@ -96,6 +110,9 @@ fn digging(heading: Heading, mountain: Mountain) -> Text {
 
 fn ground_ahead(heading: Heading, mountain: Mountain, known: Known) -> Text? {
   claim (result == fault_warning) == mountain.is_suspect_ahead(heading.side, heading.depth(), known)
+  spec probed = heading.probed_to - heading.depth()
+  claim result == fault_warning
+    or if probed > 0 { result == "Probed for {probed} m ahead." } else { result is none }
 
   depth = heading.depth()
   for ahead in depth..depth + warning_metres {
@@ -154,6 +171,7 @@ fn gap(game: Game) -> Text {
 
 fn hammers(heard: Hammers) -> List<Text> {
   claim tells_of_hammers(result, heard)
+  claim every line in result { line.starts_with("HAMMERS") or line == passed_warning }
 
   direction: Text = match heard.bearing {
     some(bearing) => "West hears them to the {bearing.name}, East to the {bearing.opposite().name}."
