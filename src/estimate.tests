@@ -16,3 +16,13 @@ test "a survey removes four fifths of new doubt, and a quarter of old" (seed: u3
   expect second.margin == 1_500_000
   expect (second.value - truth).abs() <= second.margin
 }
+
+test "a survey doesn't give away where in its bounds the truth is" {
+  var rng = random.new(1), errors = List<Int>()
+  for _ in 0..200 {
+    errors.push(Estimate { margin: 10 * metre }.surveyed(0, edit rng).value)
+  }
+
+  from = each(-2, -1, 0, 1) * metre
+  expect errors.count(error => from <= error < from + metre) >= 30
+}

@@ -1,5 +1,6 @@
 import ./engineer { Engineer }
 import ./logbook { Logbook, haphazard_orders }
+import ./session
 import ./units { metre }
 
 const both_dig = Orders { west: :dig, east: :dig }
@@ -88,5 +89,68 @@ test "a fault bursts exactly when it's struck with no metre of it known" (seed: 
         none => expect not events.has(:burst)
       }
     }
+  }
+}
+
+// The same game, with another kind of rock in every metre that isn't `known`. Faults vanish, and
+// the rest of each suspect stretch becomes one. The metre at each portal stays, since it can be
+// seen.
+fn Game.with_other_rock(self, known: Known) -> Game {
+  var rocks = copy @mountain.rocks
+  (from, to) = (max(known.west, 1), length - max(known.east, 1))
+
+  // A stretch hides one fault at most, so one that's been reached from both sides has no secrets.
+  if from < to and rocks[from - 1..to + 1].all(rock => rock == :fault) { return self }
+
+  for at in from..to {
+    rocks[at] = if rocks[at] != :fault and @mountain.is_suspect(:west, at) {
+      :fault
+    } else if rocks[at] == :granite {
+      :shale
+    } else {
+      :granite
+    }
+  }
+
+  Game { ..self, mountain: Mountain { ..@mountain, rocks } }
+}
+
+test "no reply depends on rock that's still unknown" (seed: u32) {
+  var game = Game(seed), rng = random.new(seed)
+  expect session.opening(game, seed) == session.opening(game.with_other_rock(game.known()), seed)
+  while game.outcome() is none {
+    orders = haphazard_orders(game, edit rng)
+    line: Text = if rng.below(8) == 0 {
+      ["report", "help", "steer east 1 north", "line", "pump", "survey"][rng.below(6)]
+    } else {
+      "{orders.west.name} {orders.east.name}"
+    }
+
+    before = copy game
+    reply = session.answer(edit game, line)
+    var twin = before.with_other_rock(game.known())
+    expect session.answer(edit twin, line) == reply
+  }
+}
+
+// Each crew's chain has its own error, so the believed distances differ from game to game.
+fn without_distances(lines: [Text]) -> List<Text> {
+  lines
+    .filter(line => not line.starts_with("Left to dig"))
+    .map(line => "{line.cut_text(") in, ").1 else line}")
+}
+
+test "until a survey or the hammers, no reply depends on where the passages really run" (
+  seed: u32,
+) {
+  var game = sandstone_game(seed), twin = sandstone_game(seed +% 1), rng = random.new(seed)
+  lines = [
+    "dig", "dig", "dig probe", "probe dig", "steer west 2 north", "steer east 1 south", "pump",
+  ]
+  loop {
+    line = lines[rng.below(lines.size)]
+    (reply, twin_reply) = (session.answer(edit game, line), session.answer(edit twin, line))
+    if game.overlap() >= -120 or reply.is_last { break }
+    expect without_distances(reply.lines) == without_distances(twin_reply.lines)
   }
 }
