@@ -143,6 +143,15 @@ pub fn Game.steer(edit self, side: Side, north: Micrometres?) {
   claim @west.passage.course == old @west.passage.course
   claim @east.passage.course == old @east.passage.course
 
+  claim @heading(side).passage.aim
+    == if north is some(shift) {
+      (old self).heading(side).passage.fix.offset.value + shift
+    } else {
+      0
+    }
+
+  claim if side == :west { identical(@east, old @east) } else { identical(@west, old @west) }
+
   // It prints no new report, so the last one's warnings have to stand.
   claim every crew: Side {
     @nears_suspect_rock(crew) == (old self).nears_suspect_rock(crew)

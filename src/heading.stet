@@ -169,6 +169,7 @@ pub spec fn works_a_week(
   is_through = touch(after.passage.course, other)
   stops_at_first_touch(after.passage.course, before.passage.course, other)
     and (order != :dig or digs_a_week(before, after, news, is_through))
+    and (order != :survey or surveys(before.passage.fix, after.passage.fix, news))
     and finds_passage(before, order, news, other)
     and (order == :line or opens_leaks(before, after, mountain))
     and (is_through or not after.is_downhill or gathers_water(before, after, order, news))
@@ -184,6 +185,10 @@ spec fn digs_a_week(before: Heading, after: Heading, news: [Event], is_through: 
     and metres <= 60
     and news.first() is some(:dug(told))
     and told == metres
+}
+
+spec fn surveys(before: Fix, after: Fix, news: [Event]) -> Bool {
+  after.improves_on(before) and news.has(:surveyed(before, after))
 }
 
 // A probe finds the other passage exactly when the faces are level or past, and says where it is.

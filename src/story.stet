@@ -6,7 +6,7 @@ import ./meeting { Joint, width }
 import ./mountain { Band, Stretch, length }
 import ./passage { face_offset }
 import ./units { decimetre, metre }
-import ./wording { announces_breakthrough, spelled_sideways }
+import ./wording { announces_breakthrough, spelled_offset, spelled_sideways }
 
 pub fn commission(game: Game, seed: u32) -> List<Text> {
   high = game.mountain.high_portal
@@ -31,24 +31,22 @@ fn suspicion(stretch: Stretch) -> Text {
 pub fn news(news: News) -> List<Text> {
   claim not announces_breakthrough(result)
   claim result.size == news.west.size + news.east.size
-  claim every at, event in news.west { tells_of_passage(result[at], "West: ", event) }
-  claim every at, event in news.east {
-    tells_of_passage(result[news.west.size + at], "East: ", event)
-  }
+  claim every at, event in news.west { gives_figures(result[at], "West: ", event) }
+  claim every at, event in news.east { gives_figures(result[news.west.size + at], "East: ", event) }
 
   news.west.map(event => "West: {told(event)}") + news.east.map(event => "East: {told(event)}")
 }
 
-// If a probe found the other passage, the line says where.
-spec fn tells_of_passage(line: Str, crew: Str, event: Event) -> Bool {
-  if event is :found_passage(north) {
-    line
-      == crew
-        + "A side hole finds the other passage! Its centre is "
-        + spelled_sideways(north)
-        + " of ours."
-  } else {
-    true
+// If the event is a measurement, the line gives its figures.
+spec fn gives_figures(line: Str, crew: Str, event: Event) -> Bool {
+  match event {
+    :found_passage(north) => {
+      place = "Its centre is " + spelled_sideways(north) + " of ours."
+      line == crew + "A side hole finds the other passage! " + place
+    }
+    :surveyed(_, after) =>
+      line.starts_with(crew + "Surveyed. The face is " + spelled_offset(after.offset.stated()))
+    else => true
   }
 }
 
