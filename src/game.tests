@@ -53,6 +53,14 @@ test "if one crew refuses its order, the other doesn't work either" {
   expect game.weeks_worked == 0 and game.west.depth() == 0
 }
 
+test "if both crews refuse, West's reason is given" {
+  var game = sandstone_game(1)
+  expect game.play_week(Orders { west: :pump, east: :line }) fails Refused {
+    side: :west,
+    reason: :nothing_to_pump,
+  }
+}
+
 // Out of the first 40 mountains.
 fn wins(player: Engineer) -> Int {
   games = List.filled_by(40, seed => player.play(u32(seed)))

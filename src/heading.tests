@@ -140,3 +140,32 @@ test "wagons take less from further in, and less when they have to climb" {
   for _ in 0..25 { _ = works.week(:dig) }
   expect works.heading.haulage() == further_in
 }
+
+test "100 barrels slow the digging, and 99 don't" {
+  (water, metres) = each((99, 48), (100, 32))
+  var works = Works(:sandstone, true)
+  works.heading.water = water
+  expect works.week(:dig).has(:dug(metres))
+}
+
+test "a flood is news only in the week that it reaches 250 barrels" {
+  (water, is_news) = each((209, false), (210, true), (250, false))
+  var works = Works(:limestone, true)
+  for _ in 0..2 { _ = works.week(:dig) }
+  works.heading.water = water
+  expect works.week(:rest).has(:flooded) == is_news
+  expect works.heading.water == water + 40
+}
+
+test "an overdue roof has an even chance of falling, under any order but line" {
+  order = each(Order.all)
+  var falls = 0
+  for seed in 0..200 {
+    var works = Works(:shale, true, u32(seed))
+    for earlier in [Order.dig, :rest, :rest, :rest] { _ = works.week(earlier) }
+    works.heading.water = 1
+    if works.week(order).has(:roof_fell) { falls += 1 }
+  }
+
+  expect if order == :line { falls == 0 } else { 80 <= falls <= 120 }
+}

@@ -13,3 +13,8 @@ test heard {
   -1, -4  => Hammers { loudness: :loud, bearing: :south, have_passed: true }
   -500, 9 => Hammers { loudness: :loud, bearing: :north, have_passed: true }
 }
+
+test "hammers are loud within 40 m, and clear within 80" {
+  (gap, expected) = each((39, Loudness.loud), (40, :clear), (79, :clear), (80, :faint))
+  expect heard(gap, 0)?.loudness == expected
+}

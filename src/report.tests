@@ -13,3 +13,10 @@ test "no fault bursts and no roof falls without a warning in that week's report"
     }
   }
 }
+
+test water_outlook {
+  99  => "Slows at 100."
+  100 => "Floods at 250."
+  249 => "Floods at 250."
+  250 => "FLOODED."
+}

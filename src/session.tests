@@ -2,7 +2,7 @@
 import random
 import ./heading { Order }
 import ./logbook { Logbook, haphazard_orders }
-import ./mountain { Mountain, Rock, Side, length }
+import ./mountain { Mountain, Rock, Side, Stretch, length }
 
 // Reads a printed figure, such as "(±1.5)", as micrometres.
 fn figure(word: Str) -> Int {
@@ -199,4 +199,57 @@ test "a breakthrough in the last week counts, and is paid for" {
       0 m dug in vain               0
       Your fee, in pounds       9,200
     """
+}
+
+test "mountain 7 plays as the README shows" {
+  var game = Game(7)
+  expect type_lines(edit game, "dig, dig survey").join("\n") == """
+    West: Dug about 60 m.
+    East: Surveyed. The face is on the line (±0.1). The doubt was ±0.1.
+
+    == Week 3 of 35 ==
+        W ===>..???????................???????.......??????.........<~ E
+    West  120.1 m (±1.1) in, on the line (±0.7)
+          In shale, 60 m a week. Wagons take 69 loads, siding has 0 of 30.
+          Roof: 120 m is weak and unlined. It's safe for 2 weeks.
+    East  40.0 m (±0.1) in, on the line (±0.1)
+          In limestone, 40 m a week. Wagons take 65 loads, siding has 0 of 30.
+          Water: 0 barrels at the face, 40 a week coming in. Slows at 100.
+    Left to dig: 1639.9 m (±1.1).
+    Orders for west and east?
+    """
+}
+
+test "the commission names the high portal, and places each suspect stretch from both ends" {
+  high_portal = each(Side.all)
+  suspected_faults: List<Stretch> = [Stretch { from: 150, to: 350 }]
+  mountain = Mountain { rocks: List.filled(length, :limestone), high_portal, suspected_faults }
+  told = opening(Game.under(mountain, 1), 1)
+  expect told.has(
+    "The {high_portal.name} portal is 36 m higher, so water will run down to that crew's face."
+  )
+  expect told.has("  150 to 350 m from the west (1450 to 1650 m from the east)")
+}
+
+test "a steer is answered with that crew's new aim" {
+  var game = game_in(:granite)
+  expect type_lines(edit game, "steer west 2.5 north")
+    == ["West: Steering for 2.5 m north of the line."]
+  expect type_lines(edit game, "steer east 1 south")
+    == ["East: Steering for 1.0 m south of the line."]
+  expect type_lines(edit game, "steer east plan") == ["East: Steering for the planned line."]
+}
+
+test "the hammers, both side probes and the ending agree on a miss" {
+  var game = game_in(:granite)
+  printed = type_lines(edit game, "dig, ".repeat(37) + "dig rest, probe")
+  (west, east) = (game.west.passage.course, game.east.passage.course)
+  expect (west[west.size - 1] - east[east.size - 1]) / 100_000 == 272
+
+  found = "A side hole finds the other passage! Its centre is 27.2 m"
+  expect printed.has("West: {found} south of ours.") and printed.has("East: {found} north of ours.")
+  expect printed.has("HAMMERS, loud. West hears them to the south, East to the north.")
+
+  ending = type_lines(edit game, "rest, ".repeat(8) + "rest")
+  expect ending.has("Your faces were level, and stood 27.2 m out of line with each other.")
 }
