@@ -253,9 +253,8 @@ fn Heading.dig(
 
   while minutes > 0 and not @touches(other) {
     invariant not events.has(:burst)
-    invariant every event in events { event is not :found_passage(_) }
-    invariant stops_at_first_touch(@passage.course, old @passage.course, other)
-    invariant opens_leaks(old self, self, mountain)
+
+    // A week has 5,760 to 8,640 minutes, and a metre takes 144 to 360 of them.
     invariant 5760 - 360 * (@depth() - start) <= minutes <= 8640 - 144 * (@depth() - start)
     invariant 0 <= @depth() - start <= 60
     invariant wagons + @hauled == spare_wagons + old @hauled

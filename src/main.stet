@@ -18,6 +18,7 @@ fn main() -> u8 {
 }
 
 fn play(seed: u32) {
+  // Every reply is printed.
   claim after session.answer(_, _) returned reply { print(reply.lines) called }
 
   var game = Game(seed), input = io.stdin()

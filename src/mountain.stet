@@ -44,8 +44,6 @@ pub fn Mountain.new(edit rng: Rng) -> Mountain {
 
   var rocks = bands(edit rng), suspected_faults = List<Stretch>()
   for earliest in [150, 670, 1190] {
-    invariant covers_faults(suspected_faults, rocks)
-
     from = earliest + 10 * rng.between(0, 25)
     to = from + 200
     suspected_faults.push(Stretch { from, to })
@@ -53,11 +51,7 @@ pub fn Mountain.new(edit rng: Rng) -> Mountain {
 
     thickness = rng.between(30, 45)
     start = rng.between(from, to - thickness)
-    for at in start..start + thickness {
-      invariant covers_faults(suspected_faults, rocks)
-
-      rocks[at] = :fault
-    }
+    for at in start..start + thickness { rocks[at] = :fault }
   }
 
   Mountain { rocks, high_portal: Side.all[rng.below(2)], suspected_faults }

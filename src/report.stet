@@ -54,8 +54,7 @@ pub fn weekly(game: Game) -> List<Text> {
 // The warning comes two lines below the crew's name.
 spec fn warns_of_fault(lines: [Text], side: Side) -> Bool {
   any at in 0..lines.size - 2 {
-    lines[at].starts_with(side.title)
-      and lines[at + 2] == "      The geologist suspects a fault in the unprobed rock just ahead."
+    lines[at].starts_with(side.title) and lines[at + 2] == "      {fault_warning}"
   }
 }
 
@@ -67,8 +66,13 @@ fn crew(game: Game, side: Side) -> List<Text> {
 
   heading = game.heading(side)
   details = conditions(heading, game.mountain, game.known())
+  lines = paragraph(position(side, heading.passage.fix), details)
+
+  // Only the first line names the crew, so the warning can only be its second detail.
+  prove every at in 1..lines.size { not lines[at].starts_with(side.title) }
+  prove warns_of_fault(lines, side) == (details.get(1) == fault_warning)
   prove (details.get(1) == fault_warning) == game.nears_suspect_rock(side)
-  paragraph(position(side, heading.passage.fix), details)
+  lines
 }
 
 fn paragraph(first: Str, rest: [Text]) -> List<Text> {
@@ -183,6 +187,7 @@ fn hammers(heard: Hammers) -> List<Text> {
   [sound, passed_warning]
 }
 
+// The rest of this file is for the claims, and says what a report's lines mean.
 const west_hears_north = "West hears them to the north, East to the south."
 const west_hears_south = "West hears them to the south, East to the north."
 
