@@ -1,6 +1,8 @@
 # Notes
 
 ## Open questions
+- Should the true distance dug be hidden? Here it isn't. The report gives it with bounds, but "Dug about 60 m." is exact, so a player who adds up the news knows it.
+- May the deadline hint at the hidden rock? Here it does, since it's worked out from all of the rock. It says how slow the mountain is, but not where.
 - Can the crews also miss in height? The spec doesn't say. Here they always hold the planned gradient, and err only in plan: north or south of the line, and in how far they've come.
 - Is there one order a week, or one for each crew? Here each crew gets its own.
 - Does passing lose the game? Here it doesn't. The crews can still turn and break in from the side, for a smaller fee.
@@ -8,13 +10,15 @@
 ## Rules that must always hold
 1. A survey never moves tunnel that I've already dug, and never leaves me knowing less.
 2. Each face really is within the error bounds that my report states.
-3. I break through when the real passages touch, and only then.
+3. I break through when the real passages touch, and only then. Digging stops at the first touch.
 4. A crew stops digging whenever its rubble can't be hauled out, and no rubble vanishes.
-5. Water gathers only at a face that lies below its portal.
+5. Water gathers at a face that lies below its portal, and only there.
 6. I'm never told that the crews have passed unless they have.
 7. A fault that either crew has probed or dug into never bursts afterwards.
 8. No fault bursts on a crew without a warning in that week's report.
 9. The report never calls rock unprobed once either crew has probed or dug it.
+10. A legal pair of orders is always accepted, and a crew that digs gets further.
+11. Until the game ends, only surveys, hammers and side probes tell me how far off the line a passage really is. Nothing tells me what's in unknown rock. The distance dug, the deadline, the suspect stretches and the metre at each portal aren't secret.
 
 ## Other rules
 The game's `help` (src/help.txt) gives each order's numbers.
@@ -35,6 +39,7 @@ The game's `help` (src/help.txt) gives each order's numbers.
 - A survey removes four fifths of the doubt gathered since the last one, and a quarter of the rest.
 - A crew's aim stays as it is until the next `steer`, even after a survey.
 - Hammers carry 120 m. They give a side only when the other passage is well off to it.
+- Faces that are exactly level haven't passed, but a probe from either finds the other passage.
 - Once the books say that the faces overlap, "Left to dig" is negative.
 - A blank line repeats the report. The end of input quits. Nothing is saved.
 - The exit code is 0 however the game ends, 1 if input can't be read and 2 for a bad option.
