@@ -19,6 +19,10 @@ test "idle crews run out of time in the last week, and no sooner" {
   expect game.outcome() == :out_of_time
 }
 
+test "rock that takes two crews just over 23 weeks gets a deadline of 34" {
+  expect Game(3).deadline == 34
+}
+
 test "each crew follows its own order" {
   var game = sandstone_game(1)
   news = game.play_week(Orders { west: :rest, east: :dig })
