@@ -23,6 +23,16 @@ test "rock that takes two crews just over 23 weeks gets a deadline of 34" {
   expect Game(3).deadline == 34
 }
 
+test "every deadline leaves 10 weeks to spare, and less than 11" (seed: u32) {
+  game = Game(seed)
+
+  // Every pace divides a week of this many ticks, so nothing here is rounded.
+  var week = 1
+  for rock in Rock.all { week *= 2 * rock.pace }
+  spare = game.deadline * week - game.mountain.rocks.sum(rock => week / (2 * rock.pace))
+  expect 10 * week <= spare < 11 * week
+}
+
 test "each crew follows its own order" {
   var game = sandstone_game(1)
   news = game.play_week(Orders { west: :rest, east: :dig })
