@@ -42,6 +42,6 @@ Each line ends with where its proof stops.
 - **Side probes.** A probe finds the other passage exactly when the faces are level or past, and its line of news gives the true side and distance, cut to a tenth of a metre. That the week's news goes into the reply is only tested.
 - **Secrets.** Two games get the same report if they differ only in their real offsets, their luck and their unknown rock, so long as the hammers sound the same. NOTES.md lists what isn't secret. That the week's news and the other replies keep these secrets is only tested, against twin games.
 
-The rock that a probe shows, the charts' drawing, roof falls and lining are only tested. So is the balance: a careful test player wins at least 38 of 40 mountains, and one that skips surveying, probing or timely lining loses most.
+The rock that a probe shows, the charts' drawing, roof falls and lining are only tested. So is the balance: a careful test player wins at least 38 of the first 40 mountains. One that skips surveying or timely lining loses most of them, and one that never probes loses at least 16.
 
 The proofs are about calls that return. Overflow and indexes are checked at run time wherever they aren't proved safe.

@@ -1,8 +1,8 @@
 // The contract: two headings, a deadline and a fee.
 import random
-import ./heading { Event, Heading, Order, Refusal, keeps_rules, works_a_week }
+import ./heading { Event, Heading, Order, Refusal, keeps_rules, minutes_a_week, works_a_week }
 import ./meeting { Joint, find_joint, touch }
-import ./mountain { Known, Mountain, Rock, Side, length }
+import ./mountain { Known, Mountain, Side, length }
 import ./units { Micrometres, decimetre }
 
 const spare_weeks = 10  // What the company allows for everything but digging.
@@ -48,8 +48,8 @@ pub fn Game.under(take mountain: Mountain, seed: u32) -> Game {
 
 // How long two crews would take if nothing but the rock held them up.
 fn digging_weeks(mountain: Mountain) -> Int {
-  crew_days = Rock.all.sum(kind => 7 * mountain.rocks.count(rock => rock == kind) / kind.pace)
-  crew_days.ceil_div(2 * 7)
+  crew_minutes = mountain.rocks.sum(rock => minutes_a_week / rock.pace)
+  crew_minutes.ceil_div(2 * minutes_a_week)
 }
 
 pub fn Game.heading(self, side: Side) -> read Heading {

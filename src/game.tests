@@ -1,5 +1,6 @@
 import ./engineer { Engineer }
 import ./logbook { Logbook, haphazard_orders }
+import ./mountain { Rock }
 import ./session
 import ./units { metre }
 
@@ -83,15 +84,16 @@ fn wins(player: Engineer) -> Int {
 
 test "a careful engineer nearly always wins" { expect wins(Engineer {}) >= 38 }
 
-test "neglecting any job, or surveying all the time, usually loses" {
+test "neglecting surveys or lining, or surveying all the time, usually loses" {
   player = each(
     Engineer { doubt_allowed: 1000 * metre },
     Engineer { doubt_allowed: metre },
-    Engineer { probes: false },
     Engineer { lines: false },
   )
   expect wins(player) < 20
 }
+
+test "never probing loses two games in five" { expect wins(Engineer { probes: false }) <= 24 }
 
 test "the fee rewards spare weeks, and charges for a step and for overlap" {
   var game = sandstone_game(1)

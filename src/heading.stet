@@ -10,7 +10,7 @@ import ./water { flood_level, wading_level }
 pub const siding_loads = 30  // A metre of tunnel makes one load of rubble.
 const probe_reach = 250
 const inrush_barrels = 300
-const minutes_a_week = 6 * 24 * 60
+pub const minutes_a_week = 6 * 24 * 60
 
 pub type Order = dig | probe | line | pump | survey | rest
 
