@@ -1,5 +1,6 @@
 // Whole games, with what's printed checked against the real passages.
 import random
+import ./engineer { Engineer }
 import ./heading { Order }
 import ./logbook { Logbook, haphazard_orders }
 import ./mountain { Mountain, Rock, Side, Stretch, length }
@@ -252,4 +253,15 @@ test "the hammers, both side probes and the ending agree on a miss" {
 
   ending = type_lines(edit game, "rest, ".repeat(8) + "rest")
   expect ending.has("Your faces were level, and stood 27.2 m out of line with each other.")
+}
+
+test "the crews learn that they've passed when only East's face is in earshot" {
+  player = Engineer { doubt_allowed: Int.max_value() }
+  var game = Game(226)
+  _ = type_lines(edit game, "steer west 100 north, steer east 100 south")
+  for _ in 0..33 { _ = game.play_week(player.orders(game)) }
+
+  (west, east) = (game.west.passage.course, game.east.passage.course)
+  expect (west[length - east.size] - east[east.size - 1]) / 1_000_000 == 96
+  expect report.weekly(game).any(line => line.contains("HAVE PASSED"))
 }
