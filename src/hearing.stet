@@ -17,8 +17,7 @@ pub data Hammers {
 pub fn listen(west: [Micrometres], east: [Micrometres]) -> Hammers? {
   spec rock_between = max(length - west.size - east.size, 0) * metre
   spec aside = true_separation(west, east)
-  claim (result is none)
-    == (rock_between * rock_between + aside * aside > 120 * metre * 120 * metre)
+  claim (result is not none) == (is_in_earshot(west, east) or is_in_earshot(east, west))
   claim if result is some(heard) {
     heard.have_passed == (west.size + east.size > length)
       and (heard.bearing != :north or aside > 0)
@@ -43,6 +42,19 @@ pub fn listen(west: [Micrometres], east: [Micrometres]) -> Hammers? {
     bearing: if north > blur { :north } else if north < -blur { :south } else { none },
     have_passed: gap < 0,
   }
+}
+
+// This passage's face is within 120 m of the other's, or once they've passed, of what's beside it.
+spec fn is_in_earshot(course: [Micrometres], other: [Micrometres]) -> Bool {
+  ahead = max(length - course.size - other.size, 0) * metre
+  aside = true_separation(course, other)
+  ahead * ahead + aside * aside <= 120 * metre * 120 * metre
+}
+
+// Neither crew has better ears than the other.
+pub proof fn hearing_is_mutual(west: [Micrometres], east: [Micrometres]) {
+  require west.size <= length, east.size <= length
+  claim listen(west, east)?.loudness == listen(east, west)?.loudness
 }
 
 table loudness(metres: Int) -> Loudness {
