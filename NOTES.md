@@ -38,7 +38,7 @@ The game's `help` (src/help.txt) gives each order's numbers.
 - Lining takes the ground that will fall soonest, and then the ground that's only wet.
 - A survey removes four fifths of the doubt gathered since the last one, and a quarter of the rest.
 - A crew's aim stays as it is until the next `steer`, even after a survey.
-- Hammers carry 120 m. They give a side only when the other passage is well off to it.
+- Hammers carry 120 m. Once the crews have passed, that counts from whichever face is nearer to the passage beside it. They give a side only when the other passage is well off to it.
 - Faces that are exactly level haven't passed, but a probe from either finds the other passage.
 - Once the books say that the faces overlap, "Left to dig" is negative.
 - A blank line repeats the report. The end of input quits. Nothing is saved.

@@ -38,7 +38,7 @@ Each line ends with where its proof stops.
 - **Water.** None stands at the face that's dug uphill from the low portal. Each metre dug leaks as its rock does, and until a breakthrough the other face keeps all that leaks or bursts in, less what the pumps lift. Each rock's rate, and that lining seals it, are only tested.
 - **Faults.** A fault bursts only if neither crew has dug or probed any metre of it, counting West's work that week for East, and rock that's been probed stays probed. How far a probe reaches, and that an unknown fault does burst, are only tested.
 - **Warnings.** Every week opens with a report, which warns a crew exactly when there's unknown suspect rock in the 60 m ahead of it. No fault bursts on a crew without that warning. The warning of a roof fall is only tested.
-- **Hammers.** A report gives hammers exactly when West's face is within 120 m of East's, or once they've passed, of the passage beside it. It then says that the crews have passed exactly when they have, and names a side exactly when the other passage is well off to it. That side is the true one for each crew. The loudness is only tested, as is what the ending says about passing.
+- **Hammers.** A report gives hammers exactly when the faces are within 120 m of each other, or once they've passed, when either is within 120 m of the passage beside it. It then says that the crews have passed exactly when they have, and names a side exactly when the other passage is well off to it. That side is the true one for each crew. The loudness is only tested, as is what the ending says about passing.
 - **Side probes.** A probe finds the other passage exactly when the faces are level or past, and its line of news gives the true side and distance, cut to a tenth of a metre. That the week's news goes into the reply is only tested.
 - **Secrets.** Two games get the same report if they differ only in their real offsets, their luck and their unknown rock, so long as the hammers sound the same. NOTES.md lists what isn't secret. That the week's news and the other replies keep these secrets is only tested, against twin games.
 

@@ -32,7 +32,10 @@ pub fn listen(west: [Micrometres], east: [Micrometres]) -> Hammers? {
   gap = length - west.size - east.size
   ahead = max(gap, 0) * metre
   north = separation(west, east)
-  range_squared = ahead * ahead + north * north
+
+  // Once they've passed, each face has its own distance to the other passage. The shorter counts.
+  across = min(north.abs(), separation(east, west).abs())
+  range_squared = ahead * ahead + across * across
   if range_squared > earshot * earshot { return none }
 
   // The more rock there is ahead, the harder it is to tell which side a sound is on.
