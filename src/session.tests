@@ -265,3 +265,16 @@ test "the crews learn that they've passed when only East's face is in earshot" {
   expect (west[length - east.size] - east[east.size - 1]) / 1_000_000 == 96
   expect report.weekly(game).any(line => line.contains("HAVE PASSED"))
 }
+
+// The last figure in the ending's line about the faces.
+fn stated_miss(game: Game) -> Int {
+  ending = story.ending(game, :out_of_time)
+  line = ending.first_where(line => line.starts_with("Your faces")) else panic("no faces")
+  figure(line.words().list().last_where(word => word[0].is_digit()) else panic("no figure"))
+}
+
+test "crews that passed aren't told that they missed by less than a passage's width" {
+  game = Engineer { doubt_allowed: Int.max_value() }.play(20)
+  expect game.outcome() == :out_of_time and game.overlap() > 0
+  expect stated_miss(game) >= 3_000_000
+}
