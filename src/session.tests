@@ -278,3 +278,17 @@ test "crews that passed aren't told that they missed by less than a passage's wi
   expect game.outcome() == :out_of_time and game.overlap() > 0
   expect stated_miss(game) >= 3_000_000
 }
+
+test "the ending's miss is the shorter of the holes from each face to the other passage" (
+  seed: u32,
+) {
+  game = Engineer { doubt_allowed: Int.max_value(), listens: each(true, false) }.play(seed)
+  if game.outcome() != :out_of_time { return }
+
+  // While there's rock between the faces, it's measured to the other face.
+  (west, east) = (game.west.passage.course, game.east.passage.course)
+  from_west = west[west.size - 1] - east[min(length - west.size, east.size) - 1]
+  from_east = east[east.size - 1] - west[min(length - east.size, west.size) - 1]
+  expect stated_miss(game) == min(from_west.abs(), from_east.abs()) / 100_000 * 100_000
+  if game.overlap() >= 0 { expect stated_miss(game) >= 3_000_000 }
+}
