@@ -40,6 +40,7 @@ The game's `help` (src/help.txt) gives each order's numbers.
 - A crew's aim stays as it is until the next `steer`, even after a survey.
 - Hammers carry 120 m. Once the crews have passed, that counts from whichever face is nearer to the passage beside it. They give a side only when the other passage is well off to it.
 - Faces that are exactly level haven't passed, but a probe from either finds the other passage.
+- If time runs out after the crews have passed, the ending gives the shorter of the distances that two side probes would.
 - Once the books say that the faces overlap, "Left to dig" is negative.
 - A blank line repeats the report. The end of input quits. Nothing is saved.
 - The exit code is 0 however the game ends, 1 if input can't be read and 2 for a bad option.

@@ -1,5 +1,5 @@
 // What the crews hear when they hammer signals to each other at the end of a week.
-import ./meeting { separation, true_separation }
+import ./meeting { miss, separation, true_separation }
 import ./mountain { length }
 import ./units { Micrometres, metre }
 
@@ -32,9 +32,7 @@ pub fn listen(west: [Micrometres], east: [Micrometres]) -> Hammers? {
   gap = length - west.size - east.size
   ahead = max(gap, 0) * metre
   north = separation(west, east)
-
-  // Once they've passed, each face has its own distance to the other passage. The shorter counts.
-  across = min(north.abs(), separation(east, west).abs())
+  across = miss(west, east)
   range_squared = ahead * ahead + across * across
   if range_squared > earshot * earshot { return none }
 

@@ -75,8 +75,14 @@ pub fn separation(course: [Micrometres], other: [Micrometres]) -> Micrometres {
   face_offset(other[..reach]) - face_offset(course)
 }
 
-// The same, by where things are on the ground. The other's metre j runs from length - j - 1 to
-// length - j, so this is the metre that begins level with the face, or else the last one dug.
+// How far to one side the passages are. Once the faces have passed, each has its own distance to
+// the other passage, and this is the shorter.
+pub fn miss(west: [Micrometres], east: [Micrometres]) -> Micrometres {
+  min(separation(west, east).abs(), separation(east, west).abs())
+}
+
+// The separation, by where things are on the ground. The other's metre j runs from length - j - 1
+// to length - j, so this is the metre that begins level with the face, or else the last one dug.
 pub spec fn true_separation(course: [Micrometres], other: [Micrometres]) -> Int {
   level = length - 1 - course.size
   nearest = if level < other.size { level } else { other.size - 1 }

@@ -2,9 +2,8 @@
 import ./charts
 import ./game { Game, News, Outcome }
 import ./heading { Event }
-import ./meeting { Joint, width }
+import ./meeting { Joint, miss, width }
 import ./mountain { Band, Stretch, length }
-import ./passage { face_offset }
 import ./units { decimetre, metre }
 import ./wording { announces_breakthrough, spelled_offset, spelled_sideways }
 
@@ -116,17 +115,20 @@ fn account_line(item: Str, pounds: Int) -> Text {
 }
 
 fn out_of_time(game: Game) -> List<Text> {
-  apart = face_offset(game.west.passage.course) - face_offset(game.east.passage.course)
-  along = progress(game.overlap())
+  aside = wording.metres(miss(game.west.passage.course, game.east.passage.course))
   [
     "",
     "== OUT OF TIME ==",
     "The company sends its own surveyors, and another engineer.",
-    "Your faces {along}, and stood {wording.metres(apart.abs())} out of line with each other.",
+    "Your faces {how_faces_stood(game.overlap(), aside)}.",
   ]
 }
 
-fn progress(overlap: Int) -> Text {
-  if overlap < 0 { return "were {-overlap} m short" }
-  if overlap == 0 { "were level" } else { "had passed by {overlap} m" }
+fn how_faces_stood(overlap: Int, aside: Str) -> Text {
+  if overlap > 0 {
+    return "had passed by {overlap} m, and stood at least {aside} off each other's course"
+  }
+
+  along: Text = if overlap == 0 { "level" } else { "{-overlap} m short" }
+  "were {along}, and stood {aside} out of line with each other"
 }
