@@ -292,3 +292,10 @@ test "the ending's miss is the shorter of the holes from each face to the other 
   expect stated_miss(game) == min(from_west.abs(), from_east.abs()) / 100_000 * 100_000
   if game.overlap() >= 0 { expect stated_miss(game) >= 3_000_000 }
 }
+
+test "a flooded crew is told to line only while water is still coming in" {
+  var game = game_in(:limestone)
+  expect type_lines(edit game, "r d, ".repeat(5) + "r d")[0]
+    == "East: Water covers the rails. Order pump, or line to stop it coming in."
+  expect type_lines(edit game, "r l, r l, r d")[0] == "East: Water covers the rails. Order pump."
+}
