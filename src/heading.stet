@@ -22,6 +22,10 @@ pub table Refusal | message: Str {
   nothing_to_line | "There's no bad ground to line."
 }
 
+spec fn Refusal.advises(self, order: Order) -> Bool {
+  @message.contains("Order ") and @message.contains(order.name)
+}
+
 // What a foreman has to tell at the end of a week.
 pub type Event =
   | dug(Int)
@@ -83,9 +87,12 @@ fn Heading.blockage(self) -> Refusal? {
 pub fn Heading.refusal(self, order: Order) -> Refusal? {
   claim (result is none) == @can_do(order)
 
-  // The reason is true, and the remedy that it names first is open to the crew.
+  // The reason is true, and every remedy that it names is open to the crew.
   claim if result == :fallen { @walls.fall_weeks > 0 and @can_do(:line) }
   claim if result == :flooded { @water >= 250 and @can_do(:pump) }
+  claim every remedy: Order {
+    if result is some(reason) and reason.advises(remedy) { @can_do(remedy) }
+  }
 
   match order {
     :dig | :probe | :survey => @blockage()
