@@ -17,7 +17,8 @@ pub type Order = dig | probe | line | pump | survey | rest
 // Why a crew can't carry out an order.
 pub table Refusal | message: Str {
   fallen          | "A roof fall blocks the rails. Order line to clear it."
-  flooded         | "Water covers the rails. Order pump, or line to stop it coming in."
+  flooded         | "Water covers the rails. Order pump."
+  still_flooding  | "Water covers the rails. Order pump, or line to stop it coming in."
   nothing_to_pump | "There's no water at the face."
   nothing_to_line | "There's no bad ground to line."
 }
@@ -80,8 +81,8 @@ pub fn Heading.steer(edit self, north: Micrometres?) { @passage.steer(north) }
 // What keeps the wagons from the face, if anything does.
 fn Heading.blockage(self) -> Refusal? {
   if @walls.has_fallen() { return :fallen }
-  if @water >= flood_level { return :flooded }
-  none
+  if @water < flood_level { return none }
+  if @walls.inflow() > 0 { :still_flooding } else { :flooded }
 }
 
 pub fn Heading.refusal(self, order: Order) -> Refusal? {
@@ -89,7 +90,10 @@ pub fn Heading.refusal(self, order: Order) -> Refusal? {
 
   // The reason is true, and every remedy that it names is open to the crew.
   claim if result == :fallen { @walls.fall_weeks > 0 and @can_do(:line) }
-  claim if result == :flooded { @water >= 250 and @can_do(:pump) }
+  claim if result is some(:flooded | :still_flooding) {
+    @water >= 250 and @can_do(:pump) and (result == :still_flooding) == (@walls.leaks() > 0)
+  }
+
   claim every remedy: Order {
     if result is some(reason) and reason.advises(remedy) { @can_do(remedy) }
   }

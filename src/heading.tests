@@ -81,7 +81,7 @@ test "a flood stops the digging until it's pumped out, and lining keeps it out" 
   var works = Works(:limestone, true)
   while not works.week(:dig).has(:flooded) {}
   expect works.heading.haulage() == 0
-  expect works.week(each(:dig, :survey)) fails :flooded
+  expect works.week(each(:dig, :survey)) fails :still_flooding
 
   while works.heading.walls.needs_work() { _ = works.week(:line) }
   expect works.week(:dig) fails :flooded
