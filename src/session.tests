@@ -241,6 +241,13 @@ test "a steer is answered with that crew's new aim" {
   expect type_lines(edit game, "steer east plan") == ["East: Steering for the planned line."]
 }
 
+test "a crew that has reached its aim is given the same figure for both" {
+  var game = game_in(:granite)
+  printed = type_lines(edit game, "steer west 0.29 north, dig").join("\n")
+  expect printed.contains(" in, 0.3 m north of the line")
+  expect printed.contains("Steering for 0.3 m north of the line.")
+}
+
 test "the hammers, both side probes and the ending agree on a miss" {
   var game = game_in(:granite)
   printed = type_lines(edit game, "dig, ".repeat(37) + "dig rest, probe")
