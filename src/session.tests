@@ -11,18 +11,22 @@ fn figure(word: Str) -> Int {
   (digits.to_int() else panic("not a figure")) * 100_000
 }
 
+// Reads the offset that these words begin with, such as "1.5 m south of the line".
+fn offset_in(words: [Str]) -> Int {
+  match words {
+    ["on", ..] | ["the", "planned", ..] => 0
+    [amount, "m", "north", ..] => figure(amount)
+    [amount, "m", "south", ..] => -figure(amount)
+    else => panic("no offset")
+  }
+}
+
 fn expect_true_bounds(printed: [Text], side: Side, course: [Int]) {
   line = printed.first_where(line => line.starts_with("{side.title}  ")) else panic("no position")
   words = line.words().list()
   expect (figure(words[1]) - course.size * 1_000_000).abs() <= figure(words[3])
 
-  believed = match words[5..] {
-    ["on", ..] => 0
-    [amount, "m", "north", ..] => figure(amount)
-    [amount, "m", "south", ..] => -figure(amount)
-    else => panic("no offset")
-  }
-
+  believed = offset_in(words[5..])
   expect (believed - (course.last() else 0)).abs() <= figure(words[words.size - 1])
 }
 
@@ -246,6 +250,20 @@ test "a crew that has reached its aim is given the same figure for both" {
   printed = type_lines(edit game, "steer west 0.29 north, dig").join("\n")
   expect printed.contains(" in, 0.3 m north of the line")
   expect printed.contains("Steering for 0.3 m north of the line.")
+}
+
+test "the aim that's printed is the position that's printed, plus the steer" (
+  seed: u32,
+  tenths: u8,
+) {
+  (bearing, sign) = each(("north", 1), ("south", -1))
+  var game = game_in(:sandstone, seed)
+  printed = type_lines(edit game, "dig, ".repeat(6) + "survey")
+  position = printed.first_where(line => line.starts_with("West  ")) else panic("no position")
+  steered = type_lines(edit game, "steer west {tenths / 10}.{tenths % 10} {bearing}")
+  expect offset_in(steered[0].words().list()[3..])
+    == offset_in(position.words().list()[5..]) + sign * Int(tenths) * 100_000
+  expect not steered[0].contains(" 0.0 m")
 }
 
 test "the hammers, both side probes and the ending agree on a miss" {
