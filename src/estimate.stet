@@ -1,6 +1,6 @@
 // A believed measurement, and how far from the truth it may be.
 import random { Rng }
-import ./units { Micrometres, decimetre }
+import ./units { Micrometres, decimetre, nearest_decimetres }
 
 pub data Estimate {
   value: Micrometres = 0,
@@ -51,7 +51,7 @@ pub fn Estimate.stated(self) -> Stated {
   claim result.covers(@value - @margin) and result.covers(@value + @margin)
   claim result.margin * 100_000 < @margin + 150_000
 
-  value = (@value + decimetre / 2).floor_div(decimetre)
+  value = nearest_decimetres(@value)
   rounding = (@value - value * decimetre).abs()
   Stated { value, margin: (@margin + rounding).ceil_div(decimetre) }
 }

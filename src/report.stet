@@ -9,7 +9,7 @@ import ./hearing { Hammers, listen }
 import ./meeting { sides_are_opposite, true_separation }
 import ./mountain { Known, Mountain, Side, length }
 import ./passage { Fix }
-import ./units { Micrometres, metre }
+import ./units { Micrometres, decimetre, metre, nearest_decimetres }
 import ./walls { Walls }
 import ./water { flood_level, wading_level }
 import ./wording { announces_breakthrough, spelled_distance, spelled_offset }
@@ -102,8 +102,9 @@ fn conditions(heading: Heading, mountain: Mountain, known: Known) -> List<Text> 
 }
 
 pub fn steering(aim: Micrometres) -> Text {
-  if aim == 0 { return "Steering for the planned line." }
-  "Steering for {wording.sideways(aim)} of the line."
+  north = nearest_decimetres(aim) * decimetre  // It's rounded as the face's position is.
+  if north == 0 { return "Steering for the planned line." }
+  "Steering for {wording.sideways(north)} of the line."
 }
 
 fn digging(heading: Heading, mountain: Mountain) -> Text {

@@ -5,3 +5,7 @@ pub type Micrometres = Int
 pub const millimetre = 1000
 pub const decimetre = 100 * millimetre
 pub const metre = 1000 * millimetre
+
+pub fn nearest_decimetres(position: Micrometres) -> Int {
+  (position + decimetre / 2).floor_div(decimetre)
+}
