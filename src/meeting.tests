@@ -20,6 +20,13 @@ test "a face can break into the side of the other passage" {
   expect find_joint(west, straight(1000)) == Joint { at: 1000, step: 3 * metre }
 }
 
+test "passages that touch at a corner are joined at that corner" {
+  // West's last metre runs from 1,000 to 1,001, and East's from 999 to 1,000.
+  west = straight(1000, 3_040_000) + [3_020_000]
+  east = straight(800) + [30_000]
+  expect find_joint(west, east) == Joint { at: 1000, step: 2_990_000 }
+}
+
 test "once the faces have passed, separation is from the passage alongside" {
   east = straight(850, 5 * metre) + straight(50, 9 * metre)
   expect separation(straight(800, metre), east) == 8 * metre
