@@ -31,6 +31,18 @@ spec fn spans_meet(from: Int, to: Int, other_from: Int, other_to: Int) -> Bool {
   from <= other_to and other_from <= to
 }
 
+// A metre of each passage reaches this place, and their centres are its step apart, 3 m at most.
+spec fn Joint.joins(self, west: [Micrometres], east: [Micrometres]) -> Bool {
+  any i in 0..west.size {
+    any j in 0..east.size {
+      i <= @at <= i + 1
+        and length - j - 1 <= @at <= length - j
+        and @step == (west[i] - east[j]).abs()
+        and @step <= 3_000_000
+    }
+  }
+}
+
 // Each metre that's been added to `earlier` was begun while the passages were still apart.
 pub spec fn stops_at_first_touch(
   course: [Micrometres],
@@ -47,6 +59,7 @@ pub proof fn touch_is_mutual(west: [Micrometres], east: [Micrometres]) {
 
 pub fn find_joint(west: [Micrometres], east: [Micrometres]) -> Joint? {
   claim (result is not none) == touch(west, east)
+  claim if result is some(joint) { joint.joins(west, east) }
 
   for i in max(length - 1 - east.size, 0)..west.size {
     if step_at(i, west[i], east) is some(step) { return Joint { at: i + 1, step } }
