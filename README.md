@@ -33,7 +33,7 @@ Each line ends with where its proof stops.
 - **Digging.** No order moves tunnel that's already dug, and only digging adds to it. A week's digging makes 16 to 60 m, unless a breakthrough, a burst or the far side of the mountain cuts it short. The exact pace of each rock is only tested.
 - **Surveys and steering.** A survey's bounds lie inside the earlier ones, and are narrower unless those were exact. Once they're rounded, the ± figure never grows. A steer sets that crew's aim alone, and digging moves its believed position toward the aim by 1 m in 20. How much doubt a survey removes, and how fast doubt grows, are only tested.
 - **Bounds.** Each real face is within the bounds that its report prints, both along and across the line. The rock that's really left is within the bounds of "Left to dig".
-- **Breakthrough.** No crew begins another metre once the real passages touch. A reply announces the breakthrough exactly when they do, every reply is printed, and no order is taken after that or after the deadline. The fee and the rest of the ending are only tested.
+- **Breakthrough.** No crew begins another metre once the real passages touch. A reply announces the breakthrough exactly when they do, every reply is printed, and no order is taken after that or after the deadline. Both passages really reach the joint that's found, and its step is the true one. Printing those, the fee and the rest of the ending are only tested.
 - **Rubble.** A crew that starts a week behind a roof fall or a flood digs nothing and hauls nothing. Every metre's rubble is either outside or among the 30 loads at most in the siding, and no week hauls more than the wagons can take. How much they can take is only tested.
 - **Water.** None stands at the face that's dug uphill from the low portal. Each metre dug leaks as its rock does, and until a breakthrough the other face keeps all that leaks or bursts in, less what the pumps lift. Each rock's rate, and that lining seals it, are only tested.
 - **Faults.** A fault bursts only if neither crew has dug or probed any metre of it, counting West's work that week for East, and rock that's been probed stays probed. How far a probe reaches, and that an unknown fault does burst, are only tested.

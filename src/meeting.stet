@@ -62,18 +62,18 @@ pub fn find_joint(west: [Micrometres], east: [Micrometres]) -> Joint? {
   claim if result is some(joint) { joint.joins(west, east) }
 
   for i in max(length - 1 - east.size, 0)..west.size {
-    if step_at(i, west[i], east) is some(step) { return Joint { at: i + 1, step } }
+    if joint_at(i, west[i], east) is some(joint) { return joint }
   }
 
   none
 }
 
 // Only the east metre that's abreast of this west one, and its two neighbours, are within reach.
-fn step_at(depth: Int, offset: Micrometres, east: [Micrometres]) -> Micrometres? {
+fn joint_at(depth: Int, offset: Micrometres, east: [Micrometres]) -> Joint? {
   abreast = length - 1 - depth
   for j in max(abreast - 1, 0)..min(abreast + 2, east.size) {
     step = (offset - east[j]).abs()
-    if step <= width { return step }
+    if step <= width { return Joint { at: min(depth + 1, length - j), step } }
   }
 
   none
