@@ -58,7 +58,7 @@ pub type Heading {
   rng: Rng,
 }
   // No rubble vanishes, and there's never more inside than the siding holds.
-  claim @rubble + @hauled == @passage.course.size and 0 <= @rubble <= siding_loads
+  claim @rubble + @hauled == @passage.course.size and 0 <= @rubble <= 30
   claim @is_downhill or @water == 0
   claim @passage.course.size <= length
   claim every method { continues(@passage.course, old @passage.course) }
@@ -163,6 +163,8 @@ pub fn Heading.work(
 pub spec fn keeps_rules(before: Heading, after: Heading, order: Order) -> Bool {
   continues(after.passage.course, before.passage.course)
     and (order == :dig or after.passage.course == before.passage.course)
+    and (order is :dig | :survey or after.passage.fix == before.passage.fix)
+    and after.passage.aim == before.passage.aim
     and 0 <= after.hauled - before.hauled <= before.haulage()
     and (is_open(before)
       or (after.passage.course == before.passage.course and after.hauled == before.hauled))
@@ -182,6 +184,7 @@ pub spec fn works_a_week(
     and (order != :dig or digs_a_week(before, after, news, is_through))
     and (order != :survey or surveys(before.passage.fix, after.passage.fix, news))
     and finds_passage(before, order, news, other)
+    and blocks_rails(before, after, order, news)
     and (order == :line or opens_leaks(before, after, mountain))
     and (is_through or not after.is_downhill or gathers_water(before, after, order, news))
 }
@@ -209,6 +212,12 @@ spec fn finds_passage(before: Heading, order: Order, news: [Event], other: [Micr
   is_found == (order == :probe and course.size + other.size >= length) and every event in news {
     if event is :found_passage(north) { north == true_separation(course, other) }
   }
+}
+
+// A fall begins exactly when the news tells of one, and only three weeks of lining clear it.
+spec fn blocks_rails(before: Heading, after: Heading, order: Order, news: [Event]) -> Bool {
+  left = max(before.walls.fall_weeks - (if order == :line { 1 } else { 0 }), 0)
+  after.walls.fall_weeks == if news.has(:roof_fell) or news.has(:burst) { 3 } else { left }
 }
 
 // Each new metre leaks as its rock does, and the old leaks go on.
@@ -248,6 +257,7 @@ fn Heading.dig(
   claim 0 <= @hauled - old @hauled <= spare_wagons
   claim digs_a_week(old self, self, result, touch(@passage.course, other))
   claim opens_leaks(old self, self, mountain)
+  claim blocks_rails(old self, self, :dig, result)
   claim every event in result { event is not :found_passage(_) }
   claim stops_at_first_touch(@passage.course, old @passage.course, other)
   claim if result.has(:burst) { mountain.is_unknown_fault(@side, @depth() - 1, known) }
@@ -263,7 +273,7 @@ fn Heading.dig(
   }
 
   while minutes > 0 and not @touches(other) {
-    invariant not events.has(:burst)
+    invariant not events.has(:burst) and not events.has(:roof_fell)
 
     // A week has 5,760 to 8,640 minutes, and a metre takes 144 to 360 of them.
     invariant 5760 - 360 * (@depth() - start) <= minutes <= 8640 - 144 * (@depth() - start)
