@@ -139,18 +139,17 @@ pub spec fn Game.nears_suspect_rock(self, side: Side) -> Bool {
   @mountain.is_suspect_ahead(side, @heading(side).depth(), reached(@west, @east))
 }
 
+// One crew has the aim that was asked for, and nothing else about the crews has changed.
+pub spec fn Game.is_steered(self, before: Game, side: Side, north: Micrometres?) -> Bool {
+  believed = before.heading(side).passage.fix.offset.value
+  aim = if north is some(shift) { believed + shift } else { 0 }
+  @heading(side).passage.aim == aim
+    and @heading(side).is_same_but_for_aim(before.heading(side))
+    and if side == :west { identical(@east, before.east) } else { identical(@west, before.west) }
+}
+
 pub fn Game.steer(edit self, side: Side, north: Micrometres?) {
-  claim @west.passage.course == old @west.passage.course
-  claim @east.passage.course == old @east.passage.course
-
-  claim @heading(side).passage.aim
-    == if north is some(shift) {
-      (old self).heading(side).passage.fix.offset.value + shift
-    } else {
-      0
-    }
-
-  claim if side == :west { identical(@east, old @east) } else { identical(@west, old @west) }
+  claim @is_steered(old self, side, north)
 
   // It prints no new report, so the last one's warnings have to stand.
   claim every crew: Side {

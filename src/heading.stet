@@ -78,6 +78,11 @@ pub fn Heading.known_depth(self) -> Int { max(@depth(), @probed_to) }
 
 pub fn Heading.steer(edit self, north: Micrometres?) { @passage.steer(north) }
 
+pub spec fn Heading.is_same_but_for_aim(self, other: Heading) -> Bool {
+  @passage.is_same_but_for_aim(other.passage)
+    and identical(self, Heading { ..other, passage: @passage })
+}
+
 // What keeps the wagons from the face, if anything does.
 fn Heading.blockage(self) -> Refusal? {
   if @walls.has_fallen() { return :fallen }

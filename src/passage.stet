@@ -94,6 +94,10 @@ pub fn Passage.steer(edit self, north: Micrometres?) {
   @aim = if north is some(shift) { @fix.offset.value + shift } else { 0 }
 }
 
+pub spec fn Passage.is_same_but_for_aim(self, other: Passage) -> Bool {
+  @course == other.course and @fix == other.fix and @sights == other.sights
+}
+
 // Measures where the face is, and sets new sights for the digging to come.
 pub fn Passage.survey(edit self, edit rng: Rng) {
   claim @course == old @course

@@ -2,6 +2,7 @@
 import ./charts
 import ./command
 import ./game { Game, Orders }
+import ./heading { keeps_rules }
 import ./report
 import ./story
 import ./wording { announces_breakthrough }
@@ -31,6 +32,16 @@ pub fn answer(edit game: Game, line: Str) -> Reply {
   claim game.weeks_worked
     == old game.weeks_worked
       + if command.parse(line) returns :work(orders) and (old game).allows(orders) { 1 } else { 0 }
+
+  // Each crew gets its own order, and no other line does any work.
+  claim if command.parse(line) returns :work(orders) and (old game).allows(orders) {
+    keeps_rules(old game.west, game.west, orders.west)
+      and keeps_rules(old game.east, game.east, orders.east)
+  } else if command.parse(line) returns :steer(side, north) {
+    game.is_steered(old game, side, north)
+  } else {
+    identical(game, old game)
+  }
 
   asked = command.parse(line) catch mistake { return Reply { lines: [mistake.message] } }
   match asked {
