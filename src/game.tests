@@ -34,6 +34,17 @@ test "every deadline leaves 10 weeks to spare, and less than 11" (seed: u32) {
   expect 10 * week <= spare < 11 * week
 }
 
+// If one could, its probe would find a passage that the other crew might never have begun.
+test "no crew can dig the whole mountain by the longest deadline" {
+  granite = Mountain { rocks: List.filled(length, :granite), high_portal: :east }
+  var game = sandstone_game(1)
+  for _ in 0..Game.under(granite, 1).deadline {
+    _ = game.play_week(Orders { west: :dig, east: :rest })
+  }
+
+  expect game.west.depth() < length - 120
+}
+
 test "each crew follows its own order" {
   var game = sandstone_game(1)
   news = game.play_week(Orders { west: :rest, east: :dig })

@@ -18,7 +18,8 @@ fn main() -> u8 {
 }
 
 fn play(seed: u32) {
-  // Every reply is printed.
+  // The opening and every reply are printed.
+  claim after session.opening(_, _) returned lines { print(lines) called }
   claim after session.answer(_, _) returned reply { print(reply.lines) called }
 
   var game = Game(seed), input = io.stdin()

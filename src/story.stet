@@ -5,7 +5,7 @@ import ./heading { Event }
 import ./meeting { Joint, miss, width }
 import ./mountain { Band, Stretch, length }
 import ./units { decimetre, metre }
-import ./wording { announces_breakthrough, spelled_offset, spelled_sideways }
+import ./wording { announces_breakthrough, figure, spelled_offset, spelled_sideways }
 
 pub fn commission(game: Game, seed: u32) -> List<Text> {
   high = game.mountain.high_portal
@@ -43,8 +43,10 @@ spec fn gives_figures(line: Str, crew: Str, event: Event) -> Bool {
       place = "Its centre is " + spelled_sideways(north) + " of ours."
       line == crew + "A side hole finds the other passage! " + place
     }
-    :surveyed(_, after) =>
-      line.starts_with(crew + "Surveyed. The face is " + spelled_offset(after.offset.stated()))
+    :surveyed(before, after) => {
+      found = "Surveyed. The face is " + spelled_offset(after.offset.stated())
+      line == crew + found + ". The doubt was ±" + figure(before.offset.stated().margin) + "."
+    }
     else => true
   }
 }

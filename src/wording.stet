@@ -41,7 +41,7 @@ pub fn offset(estimate: Estimate) -> Text {
 pub fn weeks(count: Int) -> Text { count.with_noun("week", "weeks") }
 
 // What the claims expect a player to read.
-spec fn figure(count: Int) -> [u8] {
+pub spec fn figure(count: Int) -> [u8] {
   digits = signed_decimal(count.abs() / 10) + "." + signed_decimal(count.abs() % 10)
   if count < 0 { "-" + digits } else { digits }
 }
