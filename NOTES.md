@@ -1,6 +1,10 @@
 # Notes
 
 ## Open questions
+- Should skipping probes usually lose the game? Here it doesn't. A test player who never probes wins about 60% of mountains, against 99% with probes. A burst could cost more weeks.
+- May a crew dig on while its rubble waits in a siding? Here it may, for up to 30 loads. The stricter reading of the spec would stop it as soon as the wagons are full.
+- Should hammers carry along a passage? Here they do: faces that have passed by 500 m are "loud" if a passage runs close by. Measuring from face to face would leave such crews without a bearing.
+- Should crews that pass out of earshot be told? Here they aren't. They have a negative "Left to dig", the chart and their probes.
 - Should the true distance dug be hidden? Here it isn't. The report gives it with bounds, but "Dug about 60 m." is exact, so a player who adds up the news knows it.
 - May the deadline hint at the hidden rock? Here it does, since it's worked out from all of the rock. It says how slow the mountain is, but not where.
 - Can the crews also miss in height? The spec doesn't say. Here they always hold the planned gradient, and err only in plan: north or south of the line, and in how far they've come.
@@ -42,5 +46,7 @@ The game's `help` (src/help.txt) gives each order's numbers.
 - Faces that are exactly level haven't passed, but a probe from either finds the other passage.
 - If time runs out after the crews have passed, the ending gives the shorter of the distances that two side probes would.
 - Once the books say that the faces overlap, "Left to dig" is negative.
+- Positions and aims are rounded to a tenth of a metre. Distances between the passages are cut to one.
+- Each column of a chart shows the middle metre of 30, so the last chart may stop short of the joint. A `*` marks a place that both crews share at that scale, whether or not they touch.
 - A blank line repeats the report. The end of input quits. Nothing is saved.
-- The exit code is 0 however the game ends, 1 if input can't be read and 2 for a bad option.
+- The exit code is 0 however the game ends, 1 if input can't be read, 2 for a bad option, 101 if output can't be written and 141 if its pipe is closed.
