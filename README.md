@@ -31,7 +31,7 @@ Each line ends with where its proof stops.
 
 - **Orders.** A pair of orders takes a week exactly when both are legal, and otherwise changes nothing. Nor does a question or a mistake. A crew behind a fall can always line, and a flooded one can always pump. Any order that a refusal advises is legal. Reading the typed words is only tested.
 - **Digging.** No order moves tunnel that's already dug, and only digging adds to it. A week's digging makes 16 to 60 m, unless a breakthrough, a burst or the far side of the mountain cuts it short. The exact pace of each rock is only tested.
-- **Surveys and steering.** A survey's bounds lie inside the earlier ones, and are narrower unless those were exact. Once they're rounded, the ± figure never grows. A steer sets that crew's aim alone, and digging moves its believed position toward the aim by 1 m in 20. No order changes an aim, and only digging and surveying change a believed position or its bounds. How much doubt a survey removes, and how fast doubt grows, are only tested.
+- **Surveys and steering.** A survey's bounds lie inside the earlier ones, and are narrower unless those were exact. Once they're rounded, the ± figure never grows. A steer sets that crew's aim alone, and each metre dug moves its believed position up to 5 cm toward the aim. No order changes an aim, and only digging and surveying change a believed position or its bounds. How much doubt a survey removes, how fast digging adds it, and the aim that's printed are only tested.
 - **Bounds.** Each real face is within the bounds that its report prints, both along and across the line. The rock that's really left is within the bounds of "Left to dig".
 - **Breakthrough.** No crew begins another metre once the real passages touch. A reply announces the breakthrough exactly when they do, every reply is printed, and no order is taken after that or after the deadline. Both passages really reach the joint that's found, and its step is the true one. Printing those, the fee and the rest of the ending are only tested.
 - **Rubble.** A crew that starts a week behind a roof fall or a flood digs nothing and hauls nothing. A fall begins exactly when the news tells of one or of a burst, and ends only with three weeks of lining. Every metre's rubble is either outside or among the 30 loads at most in the siding, and no week hauls more than the wagons can take. How much they can take is only tested.
