@@ -189,3 +189,15 @@ test "until a survey or the hammers, no reply depends on where the passages real
     expect without_distances(reply.lines) == without_distances(twin_reply.lines)
   }
 }
+
+test "the first 40 mountains play and pay as they always have, if nothing is hired" {
+  var weeks = 0, fees = 0, offsets = 0
+  for seed in 0..40 {
+    game = Engineer {}.play(u32(seed))
+    weeks += game.weeks_worked
+    offsets += game.west.passage.course.sum() + game.east.passage.course.sum()
+    if game.joint() is some(joint) { fees += game.fee(joint).total() }
+  }
+
+  expect (weeks, fees, offsets) == (1304, 373_600, -1_267_335_325)
+}
