@@ -1,17 +1,26 @@
 // Reads a line that the player typed.
 import ./game { Orders }
 import ./heading { Order }
+import ./machines { Machine }
 import ./mountain { Side }
 import ./units { Micrometres, metre }
 
 const max_shift = 100 * metre  // As far as a passage could turn in the whole mountain.
 
-pub type Command = work(Orders) | steer(Side, north: Micrometres?) | report | help | quit
+pub type Command =
+  | work(Orders)
+  | steer(Side, north: Micrometres?)
+  | hire(Side, Machine)
+  | send_back(Side, Machine)
+  | report
+  | help
+  | quit
 
 pub table Mistake | message: Str {
   unknown         | "Give an order for each crew, west first, as in \"dig survey\", or type help."
   ambiguous       | "Type pr to probe, or pu to pump."
   bad_steer       | "Steer as in \"steer west 2.5 north\", by up to 100 m, or \"steer west plan\"."
+  bad_hire        | "Name a side and drills, engine or pumps: \"hire west drills\" or \"return w d\"."
 }
 
 pub fn parse(line: Str) -> Command {
@@ -20,9 +29,13 @@ pub fn parse(line: Str) -> Command {
     [] | ["report"] => :report
     ["help"] | ["?"] => :help
     ["quit"] | ["q"] => :quit
-    ["steer", side, "plan"] => :steer(parse_side(side), none)
-    ["steer", side, amount, bearing] => :steer(parse_side(side), parse_shift(amount, bearing))
+    ["steer", side, "plan"] => :steer(parse_side(side, :bad_steer), none)
+    ["steer", side, amount, bearing] =>
+      :steer(parse_side(side, :bad_steer), parse_shift(amount, bearing))
     ["steer", ..] => fail Mistake.bad_steer
+    ["hire", side, machine] => :hire(parse_side(side, :bad_hire), parse_machine(machine))
+    ["return", side, machine] => :send_back(parse_side(side, :bad_hire), parse_machine(machine))
+    ["hire", ..] | ["return", ..] => fail Mistake.bad_hire
     [both] => :work(Orders { west: parse_order(both), east: parse_order(both) })
     [west, east] => :work(Orders { west: parse_order(west), east: parse_order(east) })
     else => fail Mistake.unknown
@@ -37,8 +50,12 @@ fn parse_order(word: Str) -> Order {
   }
 }
 
-fn parse_side(word: Str) -> Side {
-  Side.all.first_where(side => side.name.starts_with(word)) else fail Mistake.bad_steer
+fn parse_side(word: Str, mistake: Mistake) -> Side {
+  Side.all.first_where(side => side.name.starts_with(word)) else fail mistake
+}
+
+fn parse_machine(word: Str) -> Machine {
+  Machine.all.first_where(machine => machine.name.starts_with(word)) else fail Mistake.bad_hire
 }
 
 fn parse_shift(amount: Str, bearing: Str) -> Micrometres {

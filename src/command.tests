@@ -24,3 +24,19 @@ test "a steer needs a side, a distance in range and a bearing" {
   expect parse("steer west {amount} north") fails :bad_steer
   expect parse(each("steer", "steer west", "steer up plan", "steer west 2 east")) fails :bad_steer
 }
+
+test "a hire or a return names a side and a machine, which may be shortened" {
+  expect parse(each("hire west drills", "hire w d", " HIRE  We\tDrill")) == :hire(:west, :drills)
+  expect parse("hire e e") == :hire(:east, :engine)
+  expect parse(each("return east pumps", "return e p")) == :send_back(:east, :pumps)
+}
+
+test "any other line that begins with hire or return is shown the right form" {
+  rest = each("", "west", "dig", "west horses", "up drills", "drills west", "west drills pumps")
+  expect parse("{each("hire", "return")} {rest}") fails :bad_hire
+}
+
+test "hire and return can't be shortened, so r is still a rest" {
+  expect parse(each("h w d", "r w d", "ret w d", "hired w d")) fails :unknown
+  expect parse("re r") == :work(Orders { west: :rest, east: :rest })
+}

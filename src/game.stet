@@ -1,6 +1,7 @@
 // The contract: two headings, a deadline and a fee.
 import random
 import ./heading { Event, Heading, Order, Refusal, keeps_rules, minutes_a_week, works_a_week }
+import ./machines { Machine }
 import ./meeting { Joint, find_joint, touch }
 import ./mountain { Known, Mountain, Side, length }
 import ./units { Micrometres, decimetre }
@@ -11,6 +12,13 @@ pub data Orders { west: Order, east: Order }
 pub data News { west: List<Event>, east: List<Event> }
 
 pub data Refused { side: Side, reason: Refusal }
+
+// Why a machine can't be hired or returned.
+pub table HireRefusal | message: Str {
+  already_hired       | "Already hired."
+  not_hired           | "Not hired."
+  rails_blocked       | "The rails are blocked."
+}
 
 pub type Outcome = breakthrough(Joint) | out_of_time
 
@@ -159,6 +167,27 @@ pub fn Game.steer(edit self, side: Side, north: Micrometres?) {
   match side {
     :west => @west.steer(north)
     :east => @east.steer(north)
+  }
+}
+
+pub fn Game.hire(edit self, side: Side, machine: Machine) {
+  if @heading(side).machines.is_hired(machine) { fail HireRefusal.already_hired }
+  match side {
+    :west => @west.hire(machine)
+    :east => @east.hire(machine)
+  }
+}
+
+pub fn Game.send_back(edit self, side: Side, machine: Machine) {
+  heading = @heading(side)
+  if not heading.machines.is_hired(machine) { fail HireRefusal.not_hired }
+  if heading.machines.is_delivered(machine) and heading.is_blocked() {
+    fail HireRefusal.rails_blocked
+  }
+
+  match side {
+    :west => @west.end_hire(machine)
+    :east => @east.end_hire(machine)
   }
 }
 

@@ -1,5 +1,6 @@
 // One crew's end of the works, and what a week's order does there.
 import random { Rng }
+import ./machines { Machine, Machines }
 import ./meeting { find_joint, separation, stops_at_first_touch, touch, true_separation }
 import ./mountain { Band, Known, Mountain, Rock, Side, length }
 import ./passage { Fix, Passage, continues }
@@ -55,6 +56,7 @@ pub type Heading {
   pub readonly walls: Walls = Walls(),
   pub readonly water: Size = 0,     // Barrels at the face.
   pub readonly probed_to: Int = 0,  // The depth that the last probe reached.
+  pub readonly machines: Machines = Machines {},
   rng: Rng,
 }
   // No rubble vanishes, and there's never more inside than the siding holds.
@@ -82,6 +84,12 @@ pub spec fn Heading.is_same_but_for_aim(self, other: Heading) -> Bool {
   @passage.is_same_but_for_aim(other.passage)
     and identical(self, Heading { ..other, passage: @passage })
 }
+
+pub fn Heading.hire(edit self, machine: Machine) { @machines.set(machine, :on_the_way) }
+
+pub fn Heading.end_hire(edit self, machine: Machine) { @machines.set(machine, :not_hired) }
+
+pub fn Heading.is_blocked(self) -> Bool { @blockage() is not none }
 
 // What keeps the wagons from the face, if anything does.
 fn Heading.blockage(self) -> Refusal? {
@@ -124,7 +132,7 @@ pub spec fn Heading.can_do(self, order: Order) -> Bool {
 // The loads that the wagons can take out this week. Trips grow longer with the tunnel, and a
 // heading that's driven downhill has to pull its full wagons up.
 pub fn Heading.haulage(self) -> Int {
-  if @blockage() is not none { return 0 }
+  if @is_blocked() { return 0 }
   effort = if @is_downhill { 42_000 } else { 50_000 }
   effort / (600 + @depth())
 }

@@ -6,6 +6,7 @@ import ./estimate { Estimate, Stated }
 import ./game { Game }
 import ./heading { Heading, siding_loads }
 import ./hearing { Hammers, listen }
+import ./machines { Machine, Machines }
 import ./meeting { sides_are_opposite, true_separation }
 import ./mountain { Known, Mountain, Side, length }
 import ./passage { Fix }
@@ -98,7 +99,22 @@ fn conditions(heading: Heading, mountain: Mountain, known: Known) -> List<Text> 
   if roof(heading.walls) is some(warning) { lines.push(warning) }
   if seepage(heading) is some(warning) { lines.push(warning) }
   if heading.passage.aim != 0 { lines.push(steering(heading.passage.aim)) }
+  if machinery(heading.machines) is some(line) { lines.push(line) }
   lines
+}
+
+fn machinery(machines: Machines) -> Text? {
+  var listed = List<Text>()
+  for machine in Machine.all {
+    match machines.status(machine) {
+      :not_hired => {}
+      :on_the_way => listed.push("{machine.name} (on the way)")
+      :delivered => listed.push(machine.name)
+    }
+  }
+
+  if listed.is_empty() { return none }
+  "Machines: {listed.join(", ")}."
 }
 
 pub fn steering(aim: Micrometres) -> Text {

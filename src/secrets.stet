@@ -37,6 +37,7 @@ spec fn headings_look_alike(a: Heading, b: Heading) -> Bool {
     and a.rubble == b.rubble
     and a.walls == b.walls
     and a.water == b.water
+    and a.machines == b.machines
 }
 
 // The metre at each portal can be seen before it's dug.

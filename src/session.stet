@@ -3,6 +3,8 @@ import ./charts
 import ./command
 import ./game { Game, Orders }
 import ./heading { keeps_rules }
+import ./machines { Machine }
+import ./mountain { Side }
 import ./report
 import ./story
 import ./wording { announces_breakthrough }
@@ -48,8 +50,10 @@ pub fn answer(edit game: Game, line: Str) -> Reply {
     :work(orders) => work(edit game, orders)
     :steer(side, north) => {
       game.steer(side, north)
-      Reply { lines: ["{side.title}: {report.steering(game.heading(side).passage.aim)}"] }
+      crew_reply(side, report.steering(game.heading(side).passage.aim))
     }
+    :hire(side, machine) => hire(edit game, side, machine)
+    :send_back(side, machine) => send_back(edit game, side, machine)
     :report => Reply { lines: report.weekly(game) }
     :help => Reply { lines: help_lines }
     :quit => Reply { lines: ["You leave the mountain to someone else."], is_last: true }
@@ -75,3 +79,15 @@ fn work(edit game: Game, orders: Orders) -> Reply {
     none => Reply { lines: news + report.weekly(game) }
   }
 }
+
+fn hire(edit game: Game, side: Side, machine: Machine) -> Reply {
+  game.hire(side, machine) catch refusal { return crew_reply(side, refusal.message) }
+  crew_reply(side, "Hired the {machine.name}.")
+}
+
+fn send_back(edit game: Game, side: Side, machine: Machine) -> Reply {
+  game.send_back(side, machine) catch refusal { return crew_reply(side, refusal.message) }
+  crew_reply(side, "Returned the {machine.name}.")
+}
+
+fn crew_reply(side: Side, message: Str) -> Reply { Reply { lines: ["{side.title}: {message}"] } }

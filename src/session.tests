@@ -68,17 +68,28 @@ fn news_of(printed: [Text], side: Side) -> List<Text> {
   printed.filter_map(line => line.strip_prefix("{side.title}: ").map(news => "{news}"))
 }
 
-// The lines of a report that say what lies ahead of one crew.
-fn outlook_of(printed: [Text], side: Side) -> List<Text> {
+// The lines of a report that come below one crew's position.
+fn conditions_of(printed: [Text], side: Side) -> List<Text> {
   position =
     printed.find_where(line => line.starts_with("{side.title}  ")) else panic("no position")
-  var outlook = List<Text>()
+  var conditions = List<Text>()
   for line in printed[position + 1..] {
     condition = line.strip_prefix("      ") else break
-    if condition == warning or condition.starts_with("Probed") { outlook.push(condition) }
+    conditions.push(condition)
   }
 
-  outlook
+  conditions
+}
+
+// The lines of a report that say what lies ahead of one crew.
+fn outlook_of(printed: [Text], side: Side) -> List<Text> {
+  conditions_of(printed, side).filter(line => line == warning or line.starts_with("Probed"))
+}
+
+// What a crew's last line lists, if it's the line of machines.
+fn machines_of(printed: [Text], side: Side) -> Text? {
+  conditions = conditions_of(printed, side)
+  "{try conditions[conditions.size - 1].strip_prefix("Machines: ")}"
 }
 
 const warning = "The geologist suspects a fault in the unprobed rock just ahead."
@@ -323,4 +334,28 @@ test "a flooded crew is told to line only while water is still coming in" {
   expect type_lines(edit game, "r d, ".repeat(5) + "r d")[0]
     == "East: Water covers the rails. Order pump, or line to stop it coming in."
   expect type_lines(edit game, "r l, r l, r d")[0] == "East: Water covers the rails. Order pump."
+}
+
+test "hires, returns and their refusals get one line each, and take no time" {
+  var game = Game(12)
+  form = `Name a side and drills, engine or pumps: "hire west drills" or "return w d".`
+  expect type_lines(edit game, "hire w d") == ["West: Hired the drills."]
+  expect type_lines(edit game, "hire w d") == ["West: Already hired."]
+  expect type_lines(edit game, "return e d") == ["East: Not hired."]
+  expect type_lines(edit game, "hire west") == [form]
+  expect type_lines(edit game, "hire west horses") == [form]
+  expect type_lines(edit game, "pump")
+    == ["West: There's no water at the face.", "Give both orders again."]
+  expect type_lines(edit game, "return w d") == ["West: Returned the drills."]
+
+  printed = type_lines(edit game, "d")
+  expect news_of(printed, :west) == ["Dug about 24 m.", "Struck granite."]
+  expect game.weeks_worked == 1 and machines_of(printed, :west) is none
+}
+
+test "a crew's last line lists its machines in the table's order" {
+  var game = Game(12)
+  printed = type_lines(edit game, "hire e p, hire e d, steer east 1 north, report")
+  expect machines_of(printed, :east) == "drills (on the way), pumps (on the way)."
+  expect machines_of(printed, :west) is none
 }

@@ -1,0 +1,36 @@
+// The machines that one crew has on hire.
+
+// The `rent` is in pounds a week.
+pub table Machine | rent: Int {
+  drills          | 120
+  engine          | 20
+  pumps           | 40
+}
+
+pub type Status = not_hired | on_the_way | delivered
+
+pub data Machines {
+  drills: Status = :not_hired,
+  engine: Status = :not_hired,
+  pumps: Status = :not_hired,
+}
+
+pub fn Machines.status(self, machine: Machine) -> Status {
+  match machine {
+    :drills => @drills
+    :engine => @engine
+    :pumps => @pumps
+  }
+}
+
+pub fn Machines.set(edit self, machine: Machine, status: Status) {
+  match machine {
+    :drills => @drills = status
+    :engine => @engine = status
+    :pumps => @pumps = status
+  }
+}
+
+pub fn Machines.is_hired(self, machine: Machine) -> Bool { @status(machine) != :not_hired }
+
+pub fn Machines.is_delivered(self, machine: Machine) -> Bool { @status(machine) == :delivered }
