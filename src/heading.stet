@@ -46,6 +46,7 @@ pub type Event =
   | pumped
   | surveyed(before: Fix, after: Fix)
   | rested
+  | delivered(List<Machine>)
 
 pub type Heading {
   pub readonly side: Side,
@@ -169,6 +170,7 @@ pub fn Heading.work(
   if @walls.weather(edit @rng, is_propped: order == :line) { events.push(:roof_fell) }
   inrush = if events.has(:burst) { inrush_barrels } else { 0 }
   if @gather_water(inrush, order == :pump) { events.push(:flooded) }
+  if @take_delivery() is some(delivery) { events.push(delivery) }
   events
 }
 
@@ -370,4 +372,10 @@ fn Heading.gather_water(edit self, inrush: Size, is_pumping: Bool) -> Bool {
   before = @water
   @water = water.after_week(before, @walls.inflow() + inrush, @is_downhill, is_pumping)
   before < flood_level <= @water
+}
+
+fn Heading.take_delivery(edit self) -> Event? {
+  if @is_blocked() { return none }
+  arrivals = @machines.deliver()
+  if arrivals.is_empty() { none } else { :delivered(arrivals) }
 }

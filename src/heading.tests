@@ -169,3 +169,9 @@ test "an overdue roof has an even chance of falling, under any order but line" {
 
   expect if order == :line { falls == 0 } else { 80 <= falls <= 120 }
 }
+
+test "nothing is delivered after the breakthrough" {
+  var works = Works(:sandstone)
+  works.heading.hire(:engine)
+  expect works.week(:dig, List.filled(length - 7, 0)) == [:dug(7), :entered(:sandstone)]
+}

@@ -34,3 +34,10 @@ pub fn Machines.set(edit self, machine: Machine, status: Status) {
 pub fn Machines.is_hired(self, machine: Machine) -> Bool { @status(machine) != :not_hired }
 
 pub fn Machines.is_delivered(self, machine: Machine) -> Bool { @status(machine) == :delivered }
+
+// Delivers all that's on its way, and returns what that was.
+pub fn Machines.deliver(edit self) -> List<Machine> {
+  arrivals = Machine.all.filter(machine => @status(machine) == :on_the_way)
+  for machine in arrivals { @set(machine, :delivered) }
+  arrivals
+}

@@ -359,3 +359,43 @@ test "a crew's last line lists its machines in the table's order" {
   expect machines_of(printed, :east) == "drills (on the way), pumps (on the way)."
   expect machines_of(printed, :west) is none
 }
+
+test "a delivery ends its crew's news, and is only made once" {
+  var game = Game(12)
+  printed = type_lines(edit game, "hire w p, hire w d, r")
+  expect printed[..3] == ["West: Rested.", "West: Delivered: drills, pumps.", "East: Rested."]
+  expect machines_of(printed, :west) == "drills, pumps."
+  expect news_of(type_lines(edit game, "r"), :west) == ["Rested."]
+}
+
+test "a machine that's returned and hired again has to be delivered again" {
+  var game = Game(12)
+  printed = type_lines(edit game, "hire w d, r, return w d, hire w d, report")
+  expect machines_of(printed, :west) == "drills (on the way)."
+}
+
+test "no machine gets in or out past a fall or a flood" {
+  var game = Game(78)
+  fallen = type_lines(edit game, "d, d, d, d, hire w e, d, hire w p, d")
+  expect news_of(fallen, :west).last_items(2) == [burst, flood]
+  expect conditions_of(fallen, :west)[0].contains("Wagons take 0 loads") and game.west.water == 341
+  expect machines_of(fallen, :west) == "engine, pumps (on the way)."
+  expect type_lines(edit game, "return w e") == ["West: The rails are blocked."]
+
+  flooded = type_lines(edit game, "l r, l r, l r")
+  expect flooded.has("West: The fall is cleared.") and game.west.water == 383
+  expect machines_of(flooded, :west) == "engine, pumps (on the way)."
+  expect type_lines(edit game, "return w e") == ["West: The rails are blocked."]
+
+  clear = type_lines(edit game, "pu r")
+  expect news_of(clear, :west).last() == "Delivered: pumps."
+  expect type_lines(edit game, "return w e") == ["West: Returned the engine."]
+}
+
+test "behind blocked rails, a machine can be hired, and returned while it's on its way" {
+  var game = Game(78)
+  expect type_lines(edit game, "d, d, d, d, d, d, return w p") == ["West: Not hired."]
+  expect game.west.is_blocked()
+  expect type_lines(edit game, "hire w p") == ["West: Hired the pumps."]
+  expect type_lines(edit game, "l r, return w p") == ["West: Returned the pumps."]
+}

@@ -71,6 +71,7 @@ fn told(event: Event) -> Text {
     :surveyed(before, after) => "Surveyed. The face is {wording.offset(after.offset)}. "
       + "The doubt was {wording.margin(before.offset)}."
     :rested => "Rested."
+    :delivered(machines) => "Delivered: {machines.map(machine => machine.name).join(", ")}."
   }
 }
 
