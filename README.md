@@ -22,6 +22,7 @@ On mountain 7, `dig` and then `dig survey` give:
           In limestone, 40 m a week. Wagons take 65 loads, siding has 0 of 30.
           Water: 0 barrels at the face, 40 a week coming in. Slows at 100.
     Left to dig: 1639.9 m (±1.1).
+    Purse: £2,000. Rent: £0 a week.
     Orders for west and east?
 
 When the game ends, a chart shows where the passages really ran.

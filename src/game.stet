@@ -7,9 +7,10 @@ import ./mountain { Known, Mountain, Side, length }
 import ./units { Micrometres, decimetre }
 
 const spare_weeks = 10  // What the company allows for everything but digging.
+const advance = 2000    // The pounds that it puts in the purse.
 
 pub data Orders { west: Order, east: Order }
-pub data News { west: List<Event>, east: List<Event> }
+pub data News { west: List<Event>, east: List<Event>, hires_ended: Bool = false }
 
 pub data Refused { side: Side, reason: Refusal }
 
@@ -17,6 +18,7 @@ pub data Refused { side: Side, reason: Refusal }
 pub table HireRefusal | message: Str {
   already_hired       | "Already hired."
   not_hired           | "Not hired."
+  too_dear            | "The purse can't pay for that."
   rails_blocked       | "The rails are blocked."
 }
 
@@ -28,6 +30,7 @@ pub type Game {
   pub readonly east: Heading,
   pub readonly deadline: Int,
   pub readonly weeks_worked: Int = 0,
+  pub readonly purse: Int = advance,
 }
   claim @west.side == :west and @east.side == :east
   // Only the crew that starts from the high portal digs downhill.
@@ -72,6 +75,9 @@ pub fn Game.known(self) -> Known {
   Known { west: @west.known_depth(), east: @east.known_depth() }
 }
 
+// What the coming week will take from the purse.
+pub fn Game.rent(self) -> Int { @west.machines.rent() + @east.machines.rent() }
+
 pub spec fn Game.is_through(self) -> Bool { touch(@west.passage.course, @east.passage.course) }
 
 pub spec fn Game.goes_on(self) -> Bool { not @is_through() and @weeks_worked < @deadline }
@@ -95,6 +101,7 @@ pub spec fn Game.allows(self, orders: Orders) -> Bool {
 // The west crew works first, so the east crew digs with what it has learned. If it breaks through,
 // the east crew has nothing left to do.
 pub fn Game.play_week(edit self, orders: Orders) -> News {
+  proved require @rent() <= @purse
   claim keeps_rules(old @west, @west, orders.west) and keeps_rules(old @east, @east, orders.east)
   claim if fails { identical(self, old self) }
 
@@ -129,9 +136,20 @@ pub fn Game.play_week(edit self, orders: Orders) -> News {
   if @east.refusal(orders.east) is some(reason) { fail Refused { side: :east, reason } }
 
   @weeks_worked += 1
+  @purse -= @rent()
   west = @west.work(orders.west, @mountain, @known(), @east.passage.course)
   if @joint() is not none { return News { west, east: [] } }
-  News { west, east: @east.work(orders.east, @mountain, @known(), @west.passage.course) }
+  east = @east.work(orders.east, @mountain, @known(), @west.passage.course)
+  News { west, east, hires_ended: @end_hires_if_short() }
+}
+
+// Returns whether every hire has ended, because there's another week and the purse can't pay for
+// it.
+fn Game.end_hires_if_short(edit self) -> Bool {
+  if @rent() <= @purse or @outcome() is not none { return false }
+  @west.end_every_hire()
+  @east.end_every_hire()
+  true
 }
 
 // The rock that these headings have dug or probed.
@@ -172,6 +190,7 @@ pub fn Game.steer(edit self, side: Side, north: Micrometres?) {
 
 pub fn Game.hire(edit self, side: Side, machine: Machine) {
   if @heading(side).machines.is_hired(machine) { fail HireRefusal.already_hired }
+  if @rent() + machine.rent > @purse { fail HireRefusal.too_dear }
   match side {
     :west => @west.hire(machine)
     :east => @east.hire(machine)
@@ -192,7 +211,7 @@ pub fn Game.send_back(edit self, side: Side, machine: Machine) {
 }
 
 // In pounds.
-pub data Fee { contract: Int, early_bonus: Int, step_penalty: Int, waste_penalty: Int }
+pub data Fee { contract: Int, early_bonus: Int, step_penalty: Int, waste_penalty: Int, rent: Int }
 
 pub fn Game.fee(self, joint: Joint) -> Fee {
   Fee {
@@ -200,10 +219,13 @@ pub fn Game.fee(self, joint: Joint) -> Fee {
     early_bonus: 1000 * (@deadline - @weeks_worked),
     step_penalty: 200 * (joint.step / decimetre),
     waste_penalty: 3 * @overlap(),
+    rent: advance - @purse,
   }
 }
 
-pub fn Fee.total(self) -> Int { @contract + @early_bonus - @step_penalty - @waste_penalty }
+pub fn Fee.total(self) -> Int {
+  @contract + @early_bonus - @step_penalty - @waste_penalty - @rent
+}
 
 // The metres by which the faces have really passed. It's negative while there's rock between them.
 pub fn Game.overlap(self) -> Int { @west.depth() + @east.depth() - length }

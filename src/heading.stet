@@ -90,6 +90,8 @@ pub fn Heading.hire(edit self, machine: Machine) { @machines.set(machine, :on_th
 
 pub fn Heading.end_hire(edit self, machine: Machine) { @machines.set(machine, :not_hired) }
 
+pub fn Heading.end_every_hire(edit self) { @machines = Machines {} }
+
 pub fn Heading.is_blocked(self) -> Bool { @blockage() is not none }
 
 // What keeps the wagons from the face, if anything does.

@@ -35,6 +35,11 @@ pub fn Machines.is_hired(self, machine: Machine) -> Bool { @status(machine) != :
 
 pub fn Machines.is_delivered(self, machine: Machine) -> Bool { @status(machine) == :delivered }
 
+// In pounds a week. A machine costs as much on its way as it does at work.
+pub fn Machines.rent(self) -> Int {
+  Machine.all.sum(machine => if @is_hired(machine) { machine.rent } else { 0 })
+}
+
 // Delivers all that's on its way, and returns what that was.
 pub fn Machines.deliver(edit self) -> List<Machine> {
   arrivals = Machine.all.filter(machine => @status(machine) == :on_the_way)

@@ -45,6 +45,7 @@ pub fn weekly(game: Game) -> List<Text> {
   lines.append(crew(game, :west))
   lines.append(crew(game, :east))
   lines.push(gap(game))
+  lines.push(money(game))
   if listen(game.west.passage.course, game.east.passage.course) is some(heard) {
     lines.append(hammers(heard))
   }
@@ -188,6 +189,10 @@ fn gap(game: Game) -> Text {
   }
 
   "Left to dig: {wording.distance(left)}."
+}
+
+fn money(game: Game) -> Text {
+  "Purse: {wording.pounds(game.purse)}. Rent: {wording.pounds(game.rent())} a week."
 }
 
 fn hammers(heard: Hammers) -> List<Text> {

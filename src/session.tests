@@ -202,7 +202,7 @@ test "the ending says that the faces had passed only if they had" {
 test "a breakthrough in the last week counts, and is paid for" {
   var game = game_in(:sandstone)
   ending = type_lines(edit game, "r, ".repeat(3) + "d, d, d, s, ".repeat(6) + "d, d")
-  expect ending[..11].join("\n") == """
+  expect ending[..12].join("\n") == """
     West: Dug about 16 m.
 
     == BREAKTHROUGH in week 29 of 29 ==
@@ -213,6 +213,7 @@ test "a breakthrough in the last week counts, and is paid for" {
       0 weeks early                 0
       Centres 0.4 m apart        -800
       0 m dug in vain               0
+      Machines hired                0
       Your fee, in pounds       9,200
     """
 }
@@ -232,6 +233,7 @@ test "mountain 7 plays as the README shows" {
           In limestone, 40 m a week. Wagons take 65 loads, siding has 0 of 30.
           Water: 0 barrels at the face, 40 a week coming in. Slows at 100.
     Left to dig: 1639.9 m (±1.1).
+    Purse: £2,000. Rent: £0 a week.
     Orders for west and east?
     """
 }
@@ -351,6 +353,7 @@ test "hires, returns and their refusals get one line each, and take no time" {
   printed = type_lines(edit game, "d")
   expect news_of(printed, :west) == ["Dug about 24 m.", "Struck granite."]
   expect game.weeks_worked == 1 and machines_of(printed, :west) is none
+  expect printed.has("Purse: £2,000. Rent: £0 a week.")
 }
 
 test "a crew's last line lists its machines in the table's order" {
@@ -389,6 +392,7 @@ test "no machine gets in or out past a fall or a flood" {
 
   clear = type_lines(edit game, "pu r")
   expect news_of(clear, :west).last() == "Delivered: pumps."
+  expect clear.has("Purse: £1,680. Rent: £60 a week.")
   expect type_lines(edit game, "return w e") == ["West: Returned the engine."]
 }
 
@@ -398,4 +402,86 @@ test "behind blocked rails, a machine can be hired, and returned while it's on i
   expect game.west.is_blocked()
   expect type_lines(edit game, "hire w p") == ["West: Hired the pumps."]
   expect type_lines(edit game, "l r, return w p") == ["West: Returned the pumps."]
+}
+
+const hire_everything = "hire w d, hire w e, hire w p, hire e d, hire e e, hire e p"
+const hires_ended = "The purse can't pay the rent. Every hire has ended."
+
+test "every hire ends when the purse runs short, and what's left can be spent to the last pound" {
+  var game = Game(12)
+  expect type_lines(edit game, "{hire_everything}, r, r, r, r")
+    .has("Purse: £560. Rent: £360 a week.")
+  fifth = type_lines(edit game, "r")
+  expect fifth.has(hires_ended) and fifth.has("Purse: £200. Rent: £0 a week.")
+
+  expect type_lines(edit game, "hire w d") == ["West: Hired the drills."]
+  expect type_lines(edit game, "hire e d") == ["East: The purse can't pay for that."]
+  expect type_lines(edit game, "hire w p") == ["West: Hired the pumps."]
+  expect type_lines(edit game, "hire e p") == ["East: Hired the pumps."]
+  expect type_lines(edit game, "hire w e") == ["West: The purse can't pay for that."]
+  expect type_lines(edit game, "hire w d") == ["West: Already hired."]
+
+  last = type_lines(edit game, "r")
+  expect last[..6] == [
+    "West: Rested.",
+    "West: Delivered: drills, pumps.",
+    "East: Rested.",
+    "East: Delivered: pumps.",
+    hires_ended,
+    "",
+  ]
+  expect last.has("Purse: £0. Rent: £0 a week.")
+  expect not type_lines(edit game, "r").has(hires_ended)
+}
+
+test "the hires go on while the purse holds exactly the rent" {
+  var game = Game(12)
+  printed = type_lines(edit game, "hire w d, hire w p, hire e p" + ", r".repeat(9))
+  expect printed.has("Purse: £200. Rent: £200 a week.") and not printed.has(hires_ended)
+}
+
+test "a short purse ends a hire even behind blocked rails" {
+  var game = Game(78)
+  printed = type_lines(edit game, "d, d, d, d, {hire_everything}, d, d, r, r, r")
+  expect game.west.is_blocked() and printed.has(hires_ended)
+  expect machines_of(printed, :west) is none
+}
+
+test "a short purse isn't news once time has run out" {
+  var game = Game(12)
+  ending =
+    type_lines(edit game, "r, ".repeat(game.deadline - 5) + "{hire_everything}, r, r, r, r, r")
+  expect game.purse == 200 and ending.has("== OUT OF TIME ==") and not ending.has(hires_ended)
+}
+
+// On mountain 12, these 32 weeks leave West one week from breaking through.
+const first_28_weeks =
+  "d, d, d, d, d, d, d, d, d, d, pr d, d l, l pr, d, d, d, s, d, d, d, d, d, d, "
+    + "d l, d pr, d, d, s l"
+
+const next_4_weeks = "d pu, d s, d, d"
+
+test "the week of the breakthrough is charged to both crews, and the fee is docked" {
+  (last_lines, rent, fee) = each(("hire east drills, d", "-120", "11,280"), ("d", "   0", "11,400"))
+  var game = Game(12)
+  ending = type_lines(edit game, "{first_28_weeks}, {next_4_weeks}, {last_lines}")
+  expect game.weeks_worked == 33 and news_of(ending, :east) == []
+  expect ending.join("\n")
+    .contains("  Machines hired             {rent}\n  Your fee, in pounds      {fee}\n")
+}
+
+test "a short purse isn't news after the breakthrough, whichever crew makes it" {
+  var game = game_in(:sandstone)
+  _ = type_lines(edit game, "d, hire w p, hire e p, d, d, s, " + "d, d, d, s, ".repeat(5) + "d")
+  ending = type_lines(edit game, each("d r", "r d"))
+  expect ending.has("  Machines hired           -2,000") and not ending.has(hires_ended)
+}
+
+test "the purse comes between what's left to dig and the hammers" {
+  var game = Game(12)
+  [gap, purse, hammers, _] =
+    type_lines(edit game, "{first_28_weeks}, {next_4_weeks}").last_items(4) else panic("no report")
+  expect gap.starts_with("Left to dig")
+    and purse.starts_with("Purse")
+    and hammers.starts_with("HAMMERS")
 }

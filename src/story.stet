@@ -7,6 +7,8 @@ import ./mountain { Band, Stretch, length }
 import ./units { decimetre, metre }
 import ./wording { announces_breakthrough, figure, spelled_offset, spelled_sideways }
 
+const hires_ended = "The purse can't pay the rent. Every hire has ended."
+
 pub fn commission(game: Game, seed: u32) -> List<Text> {
   high = game.mountain.high_portal
   height = game.mountain.portal_height(high)
@@ -29,11 +31,13 @@ fn suspicion(stretch: Stretch) -> Text {
 
 pub fn news(news: News) -> List<Text> {
   claim not announces_breakthrough(result)
-  claim result.size == news.west.size + news.east.size
+  claim result.size == news.west.size + news.east.size + if news.hires_ended { 1 } else { 0 }
   claim every at, event in news.west { gives_figures(result[at], "West: ", event) }
   claim every at, event in news.east { gives_figures(result[news.west.size + at], "East: ", event) }
 
-  news.west.map(event => "West: {told(event)}") + news.east.map(event => "East: {told(event)}")
+  lines =
+    news.west.map(event => "West: {told(event)}") + news.east.map(event => "East: {told(event)}")
+  if news.hires_ended { lines + [hires_ended] } else { lines }
 }
 
 // If the event is a measurement, the line gives its figures.
@@ -103,6 +107,7 @@ fn breakthrough(game: Game, joint: Joint) -> List<Text> {
     account_line("{wording.weeks(game.deadline - game.weeks_worked)} early", fee.early_bonus),
     account_line("Centres {wording.metres(joint.step)} apart", -fee.step_penalty),
     account_line("{game.overlap()} m dug in vain", -fee.waste_penalty),
+    account_line("Machines hired", -fee.rent),
     account_line("Your fee, in pounds", fee.total()),
   ]
 }

@@ -40,6 +40,8 @@ pub fn offset(estimate: Estimate) -> Text {
 
 pub fn weeks(count: Int) -> Text { count.with_noun("week", "weeks") }
 
+pub fn pounds(amount: Int) -> Text { "£{amount.with_commas()}" }
+
 // What the claims expect a player to read.
 pub spec fn figure(count: Int) -> [u8] {
   digits = signed_decimal(count.abs() / 10) + "." + signed_decimal(count.abs() % 10)
