@@ -137,7 +137,8 @@ pub spec fn Heading.can_do(self, order: Order) -> Bool {
 pub fn Heading.haulage(self) -> Int {
   if @is_blocked() { return 0 }
   effort = if @is_downhill { 42_000 } else { 50_000 }
-  effort / (600 + @depth())
+  loads = effort / (600 + @depth())
+  if @machines.is_delivered(:engine) { 2 * loads } else { loads }
 }
 
 // Works for a week. Digging stops on touching the `other` passage.
@@ -247,7 +248,8 @@ spec fn opens_leaks(before: Heading, after: Heading, mountain: Mountain) -> Bool
 // All that leaks or bursts in stays at the face, but for what the pumps lift.
 spec fn gathers_water(before: Heading, after: Heading, order: Order, news: [Event]) -> Bool {
   inrush = if news.has(:burst) { 300 } else { 0 }
-  lifted = if order == :pump { 400 } else { 40 }
+  by_hand = if order == :pump { 400 } else { 40 }
+  lifted = if before.machines.pumps == :delivered { by_hand + 120 } else { by_hand }
   after.water == max(before.water + after.walls.leaks() + inrush - lifted, 0)
 }
 
@@ -372,7 +374,8 @@ fn Heading.survey(edit self) -> Event {
 // Returns whether the water has just risen over the rails.
 fn Heading.gather_water(edit self, inrush: Size, is_pumping: Bool) -> Bool {
   before = @water
-  @water = water.after_week(before, @walls.inflow() + inrush, @is_downhill, is_pumping)
+  lift = water.lift(is_pumping, @machines.is_delivered(:pumps))
+  @water = water.after_week(before, @walls.inflow() + inrush, @is_downhill, lift)
   before < flood_level <= @water
 }
 

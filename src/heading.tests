@@ -14,6 +14,8 @@ fn Works.week(edit self, order: Order, other: [Micrometres] = []) -> List<Event>
   @heading.work(order, @mountain, Known { west: @heading.known_depth(), east: other.size }, other)
 }
 
+fn Works.install(edit self, machine: Machine) { @heading.machines.set(machine, :delivered) }
+
 test "the rock sets the pace" {
   (rock, metres) = each((Rock.granite, 24), (:limestone, 40), (:sandstone, 48), (:shale, 60))
   var works = Works(rock)
@@ -174,4 +176,24 @@ test "nothing is delivered after the breakthrough" {
   var works = Works(:sandstone)
   works.heading.hire(:engine)
   expect works.week(:dig, List.filled(length - 7, 0)) == [:dug(7), :entered(:sandstone)]
+}
+
+test "pumps work under any order, even behind a fall and a flood" {
+  (order, lifted) = each((Order.rest, 160), (:line, 160), (:pump, 520))
+  var works = Works(:sandstone, true)
+  works.install(:pumps)
+  works.heading.walls.fall()
+  works.heading.water = 1000
+  _ = works.week(order)
+  expect works.heading.water == 1000 - lifted
+}
+
+test "an engine keeps a long haul from filling the siding" {
+  var works = Works(:sandstone)
+  while not works.week(:dig).has(:siding_filled) {}
+  wagons = works.heading.haulage()
+  works.heading.hire(:engine)
+  expect works.week(:dig) == [:dug(wagons), :siding_filled, :delivered([:engine])]
+  expect works.heading.haulage() == 70
+  expect works.week(:dig) == [:dug(48)] and works.heading.rubble == 30 + 48 - 70
 }

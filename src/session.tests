@@ -392,6 +392,7 @@ test "no machine gets in or out past a fall or a flood" {
 
   clear = type_lines(edit game, "pu r")
   expect news_of(clear, :west).last() == "Delivered: pumps."
+  expect conditions_of(clear, :west)[0].contains("Wagons take 96 loads")
   expect clear.has("Purse: £1,680. Rent: £60 a week.")
   expect type_lines(edit game, "return w e") == ["West: Returned the engine."]
 }
@@ -484,4 +485,28 @@ test "the purse comes between what's left to dig and the hammers" {
   expect gap.starts_with("Left to dig")
     and purse.starts_with("Purse")
     and hammers.starts_with("HAMMERS")
+}
+
+test "an engine doubles the wagons' loads" {
+  (lines, wagons, purse) = each(
+    ("d, d, d, hire e e, d, d", "Wagons take 96 loads, siding has 0 of 30.", 1960),
+    ("d, d, d, d, d", "Wagons take 48 loads, siding has 12 of 30.", 2000),
+  )
+  var game = Game(92)
+  printed = type_lines(edit game, lines)
+  expect printed.has("East: Dug about 60 m.") and conditions_of(printed, :east)[0].ends_with(wagons)
+  expect game.purse == purse
+}
+
+test "pumps lift nothing in the week of their delivery, and 120 barrels in the next" {
+  var game = Game(7), by_hand = Game(7)
+  third = type_lines(edit game, "d, d, hire east pumps, d")
+  expect third.has("East: Delivered: pumps.") and game.east.water == 120
+
+  fourth = type_lines(edit game, "d")
+  expect news_of(fourth, :east)[..2] == ["Dug about 27 m.", "Wading cost a third of the week."]
+  expect game.east.water == 107 and game.purse == 1920
+
+  _ = type_lines(edit by_hand, "d, d, d, d")
+  expect by_hand.east.water == 227
 }
