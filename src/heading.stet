@@ -132,6 +132,11 @@ pub spec fn Heading.can_do(self, order: Order) -> Bool {
   }
 }
 
+// The metres of this rock that the crew can dig in a week.
+pub fn Heading.pace(self, rock: Rock) -> Int {
+  if @machines.is_delivered(:drills) { rock.drilled } else { rock.pace }
+}
+
 // The loads that the wagons can take out this week. Trips grow longer with the tunnel, and a
 // heading that's driven downhill has to pull its full wagons up.
 pub fn Heading.haulage(self) -> Int {
@@ -309,7 +314,7 @@ fn Heading.dig(
 
     // Any hole into a fault lets off its pressure. Without one, it all comes through the face.
     bursts = is_new_band and rock == :fault and not mountain.is_tamed(@side, @depth(), known)
-    minutes -= minutes_a_week / rock.pace
+    minutes -= minutes_a_week / @pace(rock)
     @dig_metre(rock, edit wagons)
     if is_new_band { events.push(:entered(rock)) }
     if bursts {
@@ -338,7 +343,7 @@ fn Heading.dig_metre(edit self, rock: Rock, edit wagons: Int) {
   proved require wagons > 0 or @rubble < siding_loads
   proved require @depth() < length
 
-  @passage.advance()
+  @passage.advance(is_shaken: @machines.is_delivered(:drills))
   @walls.expose(rock)
   if wagons > 0 {
     wagons -= 1

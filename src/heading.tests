@@ -197,3 +197,13 @@ test "an engine keeps a long haul from filling the siding" {
   expect works.heading.haulage() == 70
   expect works.week(:dig) == [:dug(48)] and works.heading.rubble == 30 + 48 - 70
 }
+
+test "drills speed three kinds of rock, and shake the sights in all five" {
+  (rock, metres) =
+    each((Rock.granite, 48), (:limestone, 54), (:sandstone, 60), (:shale, 60), (:fault, 30))
+  var works = Works(rock)
+  works.install(:drills)
+  _ = works.week(:probe)
+  expect works.week(:dig) == [:dug(metres), :entered(rock)]
+  expect works.heading.passage.fix.offset.margin == 180 * metres * (metres + 1) / 2
+}

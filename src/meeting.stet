@@ -107,10 +107,10 @@ spec fn offset_at(course: [Micrometres], depth: Int) -> Int {
   if 0 <= depth < course.size { course[depth] } else { 0 }
 }
 
-// No metre lies more than a quarter of a metre to the side of the one before.
+// No metre lies more than three eighths of a metre to the side of the one before.
 pub spec fn is_unbroken(course: [Micrometres]) -> Bool {
   every depth in 0..course.size {
-    -250_000 <= course[depth] - offset_at(course, depth - 1) <= 250_000
+    -375_000 <= course[depth] - offset_at(course, depth - 1) <= 375_000
   }
 }
 

@@ -9,14 +9,14 @@ pub table Side | title: Str {
   east         | "East"
 }
 
-// `pace` is the metres that a crew digs in a week. Weak rock `stands` unlined for so many weeks.
-// Each unlined metre `leaks` so many barrels of water a week.
-pub table Rock | title: Str       | mark: Str | pace: Int | stands: Int? | leaks: Int {
-  granite      | "granite"        | "#"       | 24        | none         | 0
-  limestone    | "limestone"      | "~"       | 40        | none         | 1
-  sandstone    | "sandstone"      | ":"       | 48        | none         | 0
-  shale        | "shale"          | "="       | 60        | 4            | 0
-  fault        | "shattered rock" | "X"       | 30        | 2            | 3
+// `pace` is the metres that a crew digs in a week by hand, and `drilled` with drills. Weak rock
+// `stands` unlined for so many weeks. Each unlined metre `leaks` so many barrels of water a week.
+pub table Rock | title: Str       | mark: Str | pace: Int | drilled: Int | stands: Int? | leaks: Int {
+  granite      | "granite"        | "#"       | 24        | 48           | none         | 0
+  limestone    | "limestone"      | "~"       | 40        | 54           | none         | 1
+  sandstone    | "sandstone"      | ":"       | 48        | 60           | none         | 0
+  shale        | "shale"          | "="       | 60        | 60           | 4            | 0
+  fault        | "shattered rock" | "X"       | 30        | 30           | 2            | 3
 }
 
 pub data Band { rock: Rock, metres: Int }

@@ -43,7 +43,7 @@ pub type Passage {
   // The face is where the books say that it may be.
   claim @fix.distance.covers(@course.size * metre) and @fix.offset.covers(face_offset(@course))
   // A passage bends, and never jumps aside.
-  claim @sights.skew_margin <= max_drift * @course.size
+  claim @sights.skew_margin <= 2 * max_drift * @course.size
   claim @course.size > length or is_unbroken(@course)
   // Nothing moves tunnel that's already dug.
   claim every method { continues(@course, old @course) }
@@ -63,18 +63,20 @@ pub fn Passage.new(edit rng: Rng) -> Passage {
   Passage { sights: Sights(0, edit rng) }
 }
 
-// Digs one metre. The crew steers by where it believes itself to be.
-pub fn Passage.advance(edit self) {
+// Digs one metre. The crew steers by where it believes itself to be. Sights that are shaken drift
+// twice as far.
+pub fn Passage.advance(edit self, is_shaken: Bool) {
   claim @course.size == (old @course).size + 1
 
   // The believed offset follows the aim alone, so it gives no hint of the real one.
   claim @fix.offset.value
     == @aim.clamp(old @fix.offset.value - 50_000, old @fix.offset.value + 50_000)
 
+  shake = if is_shaken { 2 } else { 1 }
   @sights = Sights {
     ..@sights,
-    skew: @sights.skew + @sights.drift,
-    skew_margin: @sights.skew_margin + max_drift,
+    skew: @sights.skew + shake * @sights.drift,
+    skew_margin: @sights.skew_margin + shake * max_drift,
   }
 
   turn = (@aim - @fix.offset.value).clamp(-max_turn, max_turn)

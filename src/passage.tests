@@ -1,7 +1,7 @@
 import random
 
-fn Passage.dig(edit self, metres: Int) {
-  for _ in 0..metres { @advance() }
+fn Passage.dig(edit self, metres: Int, is_shaken: Bool = false) {
+  for _ in 0..metres { @advance(is_shaken) }
 }
 
 test "errors grow unseen, and faster than the tunnel does" {
@@ -49,4 +49,14 @@ test "steering bends new digging by one metre in twenty" {
   passage.steer(none)
   passage.dig(80)
   expect face_offset(passage.course) == 0
+}
+
+test "shaken sights gather twice the error of direction, and it outlasts the shaking" {
+  var passage = Passage { sights: Sights { skew: 0, skew_margin: 0, drift: 30, chain_error: 0 } }
+  passage.dig(400, is_shaken: true)
+  expect face_offset(passage.course) == 2 * 2_406_000
+  passage.dig(400)
+  expect passage.sights
+    == Sights { skew: 1200 * 30, skew_margin: 1200 * 90, drift: 30, chain_error: 0 }
+  expect passage.fix.distance.margin == 800 * 8 * millimetre
 }

@@ -126,7 +126,7 @@ pub fn steering(aim: Micrometres) -> Text {
 
 fn digging(heading: Heading, mountain: Mountain) -> Text {
   rock = mountain.rock_at(heading.side, max(heading.depth() - 1, 0))
-  "In {rock.title}, {rock.pace} m a week. Wagons take {heading.haulage()} loads, "
+  "In {rock.title}, {heading.pace(rock)} m a week. Wagons take {heading.haulage()} loads, "
     + "siding has {heading.rubble} of {siding_loads}."
 }
 

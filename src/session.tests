@@ -21,8 +21,12 @@ fn offset_in(words: [Str]) -> Int {
   }
 }
 
+fn position_of(printed: [Text], side: Side) -> Text {
+  printed.first_where(line => line.starts_with("{side.title}  ")) else panic("no position")
+}
+
 fn expect_true_bounds(printed: [Text], side: Side, course: [Int]) {
-  line = printed.first_where(line => line.starts_with("{side.title}  ")) else panic("no position")
+  line = position_of(printed, side)
   words = line.words().list()
   expect (figure(words[1]) - course.size * 1_000_000).abs() <= figure(words[3])
 
@@ -509,4 +513,23 @@ test "pumps lift nothing in the week of their delivery, and 120 barrels in the n
 
   _ = type_lines(edit by_hand, "d, d, d, d")
   expect by_hand.east.water == 227
+}
+
+test "drills double granite's pace, and leave more doubt even once they're returned" {
+  var game = Game(12), by_hand = Game(12)
+  first = type_lines(edit game, "hire west drills, r")
+  expect news_of(first, :west) == ["Rested.", "Delivered: drills."]
+  expect conditions_of(first, :west)[0].starts_with("In granite, 48 m a week.")
+  expect machines_of(first, :west) == "drills." and first.has("Purse: £1,880. Rent: £120 a week.")
+
+  expect type_lines(edit game, "d").has("West: Dug about 48 m.")
+  third = type_lines(edit game, "d")
+  expect third.has("West: Dug about 48 m.")
+    and position_of(third, :west).ends_with("on the line (±0.9)")
+  expect position_of(type_lines(edit by_hand, "d, d, d, d"), :west).ends_with("on the line (±0.5)")
+
+  last = type_lines(edit game, "return w d, d")
+  expect last.has("West: Dug about 24 m.")
+    and position_of(last, :west).ends_with("on the line (±1.3)")
+  expect machines_of(last, :west) is none and last.has("Purse: £1,640. Rent: £0 a week.")
 }
