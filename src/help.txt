@@ -19,4 +19,19 @@ These take no time:
   steer west 2.5 north
           Aim 2.5 m north of where that face is thought to be. A passage can
           turn 1 m in 20. "steer west plan" aims for the planned line again.
+  hire west drills, return west drills (or "hire w d")
+          Each crew may hire one of each machine below. It works only once it's
+          delivered, at the end of the first week that leaves the rails clear
+          of falls and floods. It can't then be returned while they're blocked.
   report, help, quit
+The machines, and their weekly rent:
+  drills  £120. Granite goes at 48 m a week, limestone at 54 and sandstone at
+          60. They shake the sights: every metre dug with them, in any rock,
+          adds twice as much to the error of direction.
+  engine  £20. The wagons take twice as many loads.
+  pumps   £40. They lift 120 more barrels each week, under any order, even
+          behind a fall or a flood.
+Both crews share a purse of £2,000, and what you spend comes off your fee. Each
+week, even the last, costs the rent of every machine that's working, idle or on
+its way. If the purse can't pay for the next week, every hire ends. You may then
+hire again with what's left, so long as it covers a week's whole rent.

@@ -533,3 +533,13 @@ test "drills double granite's pace, and leave more doubt even once they're retur
     and position_of(last, :west).ends_with("on the line (±1.3)")
   expect machines_of(last, :west) is none and last.has("Purse: £1,640. Rent: £0 a week.")
 }
+
+test "the opening mentions the purse and hire, and help gives each machine's rent" {
+  var game = Game(12)
+  expect opening(game, 12)
+    .has(`You have a purse of £2,000 for machines, out of your fee: "hire west drills".`)
+  printed = type_lines(edit game, "help")
+  for machine in Machine.all {
+    expect printed.any(line => line.starts_with("  {machine.name.pad_end(8)}£{machine.rent}. "))
+  }
+}

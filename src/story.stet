@@ -21,7 +21,11 @@ pub fn commission(game: Game, seed: u32) -> List<Text> {
     "The geologist suspects faults, and begs you to probe before you dig:",
   ]
     + game.mountain.suspected_faults.map(suspicion)
-    + ["", "Each week, give an order for each crew, west first: \"dig survey\". Or type help."]
+    + [
+      "",
+      "You have a purse of {wording.pounds(game.purse)} for machines, out of your fee: \"hire west drills\".",
+      "Each week, give an order for each crew, west first: \"dig survey\". Or type help.",
+    ]
 }
 
 fn suspicion(stretch: Stretch) -> Text {
