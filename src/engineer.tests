@@ -2,7 +2,8 @@
 import ./game { Game, Orders }
 import ./heading { Heading, Order }
 import ./hearing { listen }
-import ./mountain { length }
+import ./machines { Machine }
+import ./mountain { Side, length }
 import ./units { metre }
 
 pub data Engineer {
@@ -10,12 +11,14 @@ pub data Engineer {
   probes: Bool = true,
   lines: Bool = true,
   listens: Bool = true,
+  hires: Bool = false,
 }
 
 pub fn Engineer.play(self, seed: u32) -> Game {
   var game = Game(seed)
   while game.outcome() is none {
     if @listens { follow_hammers(edit game) }
+    for side in Side.all { @equip(edit game, side) }
     _ = game.play_week(@orders(game))
   }
 
@@ -40,6 +43,26 @@ fn Engineer.order(self, game: Game, heading: Heading) -> Order {
   dug = game.west.passage.fix.distance.value + game.east.passage.fix.distance.value
   allowed = if length - dug / metre < 300 { @doubt_allowed / 3 } else { @doubt_allowed }
   if offset.margin - offset.settled > allowed { :survey } else { :dig }
+}
+
+// Hires what a crew could use and returns the rest, unless that's refused.
+pub fn Engineer.equip(self, edit game: Game, side: Side) {
+  if not @hires { return }
+  for machine in Machine.all {
+    if is_useful(machine, game, game.heading(side)) {
+      game.hire(side, machine) catch _ {}
+    } else {
+      game.send_back(side, machine) catch _ {}
+    }
+  }
+}
+
+fn is_useful(machine: Machine, game: Game, heading: Heading) -> Bool {
+  match machine {
+    :drills => game.mountain.rock_at(heading.side, max(heading.depth() - 1, 0)) == :granite
+    :engine => heading.rubble > 0 or heading.machines.is_hired(:engine)
+    :pumps => heading.is_downhill and heading.walls.inflow() > 40
+  }
 }
 
 fn nears_suspected_fault(game: Game, heading: Heading) -> Bool {

@@ -1,5 +1,5 @@
 import ./engineer { Engineer }
-import ./logbook { Logbook, haphazard_orders }
+import ./logbook { Logbook, can_play_on, haphazard_orders, hire_haphazardly }
 import ./mountain { Rock }
 import ./session
 import ./units { metre }
@@ -40,6 +40,17 @@ test "no crew can dig the whole mountain by the longest deadline" {
   var game = sandstone_game(1)
   for _ in 0..Game.under(granite, 1).deadline {
     _ = game.play_week(Orders { west: :dig, east: :rest })
+  }
+
+  expect game.west.depth() < length - 120
+}
+
+test "nor can a crew with machines dig a whole mountain by its deadline" (seed: u32) {
+  player = Engineer { doubt_allowed: Int.max_value(), hires: true }
+  var game = Game(seed)
+  while game.outcome() is none {
+    player.equip(edit game, :west)
+    _ = game.play_week(Orders { west: player.orders(game).west, east: :rest })
   }
 
   expect game.west.depth() < length - 120
@@ -106,6 +117,16 @@ test "neglecting surveys or lining, or surveying all the time, usually loses" {
 
 test "never probing loses two games in five" { expect wins(Engineer { probes: false }) <= 24 }
 
+// Over the first 40 mountains.
+fn earnings(player: Engineer) -> Int {
+  games = List.filled_by(40, seed => player.play(u32(seed)))
+  games.sum(game => if game.joint() is some(joint) { game.fee(joint).total() } else { 0 })
+}
+
+test "machines that are hired at the right time repay over £1,000 a mountain" {
+  expect earnings(Engineer { hires: true }) > earnings(Engineer {}) + 40 * 1000
+}
+
 test "the fee rewards spare weeks, and charges for a step and for overlap" {
   var game = sandstone_game(1)
   while game.overlap() <= 0 { _ = game.play_week(both_dig) }
@@ -115,8 +136,10 @@ test "the fee rewards spare weeks, and charges for a step and for overlap" {
 }
 
 test "a fault bursts exactly when it's struck with no metre of it known" (seed: u32) {
+  hires = each(false, true)
   var game = Game(seed), logbook = Logbook(game.mountain), rng = random.new(seed)
-  while game.weeks_worked < 2 * game.deadline and game.joint() is none {
+  while can_play_on(game) {
+    if hires { hire_haphazardly(edit game, edit rng) }
     news = game.play_week(haphazard_orders(game, edit rng))
     for (side, events) in [(Side.west, news.west), (Side.east, news.east)] {
       match logbook.record(side, events) {
@@ -151,9 +174,11 @@ fn Game.with_other_rock(self, known: Known) -> Game {
 }
 
 test "no reply depends on rock that's still unknown" (seed: u32) {
+  hires = each(false, true)
   var game = Game(seed), rng = random.new(seed)
   expect session.opening(game, seed) == session.opening(game.with_other_rock(game.known()), seed)
   while game.outcome() is none {
+    if hires { hire_haphazardly(edit game, edit rng) }
     orders = haphazard_orders(game, edit rng)
     line: Text = if rng.below(8) == 0 {
       ["report", "help", "steer east 1 north", "line", "pump", "survey"][rng.below(6)]
@@ -179,9 +204,13 @@ test "until a survey or the hammers, no reply depends on where the passages real
   seed: u32,
 ) {
   var game = sandstone_game(seed), twin = sandstone_game(seed +% 1), rng = random.new(seed)
-  lines = [
+  var lines: List<Text> = [
     "dig", "dig", "dig probe", "probe dig", "steer west 2 north", "steer east 1 south", "pump",
   ]
+  if each(false, true) {
+    lines.append(["hire w d", "return w d", "hire e d", "hire e e"])
+  }
+
   loop {
     line = lines[rng.below(lines.size)]
     (reply, twin_reply) = (session.answer(edit game, line), session.answer(edit twin, line))

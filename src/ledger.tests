@@ -95,6 +95,7 @@ test "under any hires and returns, all that's printed of them agrees with the le
         expect session.answer(edit game, "return {hire.side} {hire.name}").lines
           == ["{hire.side}: {expected}"]
       }
+      // One face is always dry, so this is refused, and costs nothing.
       3 => expect session.answer(edit game, "pump").lines.has("Give both orders again.")
       else => {
         orders = haphazard_orders(game, edit rng)

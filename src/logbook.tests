@@ -3,6 +3,7 @@ import random { Rng }
 import ./engineer { Engineer }
 import ./game { Game, Orders }
 import ./heading { Event, Order }
+import ./machines { Machine }
 import ./mountain { Mountain, Side, length }
 
 pub type Logbook {
@@ -75,4 +76,21 @@ pub fn haphazard_orders(game: Game, edit rng: Rng) -> Orders {
   if orders.west == :dig and rng.below(8) == 0 { orders.west = :probe }
   if orders.east == :dig and rng.below(8) == 0 { orders.east = :probe }
   orders
+}
+
+// Hires or returns one machine, unless that's refused. It returns more often, so the purse lasts.
+pub fn hire_haphazardly(edit game: Game, edit rng: Rng) {
+  (side, machine) = (Side.all[rng.below(2)], Machine.all[rng.below(3)])
+  if rng.below(3) == 0 {
+    game.hire(side, machine) catch _ {}
+  } else {
+    game.send_back(side, machine) catch _ {}
+  }
+}
+
+// Some tests play on past the deadline, where a short purse no longer ends the hires.
+pub fn can_play_on(game: Game) -> Bool {
+  game.weeks_worked < 2 * game.deadline
+    and game.outcome() is not some(:breakthrough(_))
+    and game.rent() <= game.purse
 }

@@ -2,7 +2,7 @@
 import random
 import ./engineer { Engineer }
 import ./heading { Order }
-import ./logbook { Logbook, haphazard_orders }
+import ./logbook { Logbook, can_play_on, haphazard_orders, hire_haphazardly }
 import ./mountain { Mountain, Rock, Side, Stretch, length }
 
 // Reads a printed figure, such as "(±1.5)", as micrometres.
@@ -35,9 +35,11 @@ fn expect_true_bounds(printed: [Text], side: Side, course: [Int]) {
 }
 
 test "under any orders, the printed reports tell the truth" (seed: u32) {
+  hires = each(false, true)
   var game = Game(seed), rng = random.new(seed)
   orders = Order.all.map(order => order.name) + List.filled(20, Order.dig.name)
   loop {
+    if hires { hire_haphazardly(edit game, edit rng) }
     line: Text = if rng.below(30) == 0 {
       "steer {Side.all[rng.below(2)].name} {rng.below(8)} {["north", "south"][rng.below(2)]}"
     } else {
@@ -167,8 +169,10 @@ test "the geologist doesn't warn of rock that the other crew has probed" {
 }
 
 test "a report warns exactly of unknown suspect rock ahead, and so of every burst" (seed: u32) {
+  hires = each(false, true)
   var game = Game(seed), logbook = Logbook(game.mountain), rng = random.new(seed)
-  while game.weeks_worked < 2 * game.deadline and game.outcome() is not some(:breakthrough(_)) {
+  while can_play_on(game) {
+    if hires { hire_haphazardly(edit game, edit rng) }
     printed = report.weekly(game)
     for side in Side.all {
       metres = logbook.probed_ahead(side)
