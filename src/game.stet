@@ -1,7 +1,10 @@
 // The contract: two headings, a deadline and a fee.
 import random
-import ./heading { Event, Heading, Order, Refusal, keeps_rules, minutes_a_week, works_a_week }
-import ./machines { Machine }
+import ./heading {
+  Event, Heading, Order, Refusal, is_open, keeps_rules, minutes_a_week, takes_delivery,
+  works_a_week,
+}
+import ./machines { Machine, Status }
 import ./meeting { Joint, find_joint, touch }
 import ./mountain { Known, Mountain, Side, length }
 import ./units { Micrometres, decimetre }
@@ -38,6 +41,9 @@ pub type Game {
   claim @east.is_downhill == (@mountain.high_portal == :east)
   claim @mountain.suspects_every_fault()
   claim every method { @mountain == old @mountain and @deadline == old @deadline }
+  // The purse is never overdrawn, and can always pay for the coming week.
+  claim 0 <= @purse <= 2000
+  claim @owed() <= @purse or not @goes_on()
 
 pub fn Game.new(seed: u32) -> Game {
   var rng = random.stream(seed, 0)
@@ -48,6 +54,7 @@ pub fn Game.new(seed: u32) -> Game {
 pub fn Game.under(take mountain: Mountain, seed: u32) -> Game {
   proved require mountain.suspects_every_fault()
   claim result.goes_on()
+  claim result.purse == 2000 and result.owed() == 0
 
   Game {
     west: Heading(:west, mountain, random.stream(seed, 1)),
@@ -78,6 +85,8 @@ pub fn Game.known(self) -> Known {
 // What the coming week will take from the purse.
 pub fn Game.rent(self) -> Int { @west.machines.rent() + @east.machines.rent() }
 
+pub spec fn Game.owed(self) -> Int { @west.machines.owed() + @east.machines.owed() }
+
 pub spec fn Game.is_through(self) -> Bool { touch(@west.passage.course, @east.passage.course) }
 
 pub spec fn Game.goes_on(self) -> Bool { not @is_through() and @weeks_worked < @deadline }
@@ -101,13 +110,14 @@ pub spec fn Game.allows(self, orders: Orders) -> Bool {
 // The west crew works first, so the east crew digs with what it has learned. If it breaks through,
 // the east crew has nothing left to do.
 pub fn Game.play_week(edit self, orders: Orders) -> News {
-  proved require @rent() <= @purse
+  proved require @owed() <= @purse
   claim keeps_rules(old @west, @west, orders.west) and keeps_rules(old @east, @east, orders.east)
   claim if fails { identical(self, old self) }
 
   // A legal pair of orders is always accepted, and takes one week.
   claim succeeds == (old self).allows(orders)
   claim if succeeds { @weeks_worked == old @weeks_worked + 1 }
+  claim if succeeds { @purse == old @purse - (old self).owed() }
   claim if succeeds {
     works_a_week(old @west, @west, orders.west, result.west, @mountain, old @east.passage.course)
   }
@@ -118,6 +128,18 @@ pub fn Game.play_week(edit self, orders: Orders) -> News {
 
   claim if succeeds and touch(@west.passage.course, old @east.passage.course) {
     identical(@east, old @east) and result.east.is_empty()
+  }
+
+  // Every hire ends exactly when the purse can't pay for another week. Or else the only change to
+  // the machines is a delivery.
+  claim if succeeds {
+    result.hires_ended == (@goes_on() and @purse < (old self).owed())
+  }
+
+  claim if succeeds and result.hires_ended { @owed() == 0 }
+  claim if succeeds and not result.hires_ended {
+    takes_delivery(old @west, @west, old @east.passage.course)
+      and takes_delivery(old @east, @east, @west.passage.course)
   }
 
   claim if succeeds and result.west.has(:burst) {
@@ -136,17 +158,26 @@ pub fn Game.play_week(edit self, orders: Orders) -> News {
   if @east.refusal(orders.east) is some(reason) { fail Refused { side: :east, reason } }
 
   @weeks_worked += 1
-  @purse -= @rent()
   west = @west.work(orders.west, @mountain, @known(), @east.passage.course)
-  if @joint() is not none { return News { west, east: [] } }
-  east = @east.work(orders.east, @mountain, @known(), @west.passage.course)
-  News { west, east, hires_ended: @end_hires_if_short() }
+  var east = List<Event>()
+  if @joint() is none {
+    east = @east.work(orders.east, @mountain, @known(), @west.passage.course)
+  }
+
+  hires_ended = @pay_rent()
+  News { west, east, hires_ended }
 }
 
-// Returns whether every hire has ended, because there's another week and the purse can't pay for
-// it.
-fn Game.end_hires_if_short(edit self) -> Bool {
-  if @rent() <= @purse or @outcome() is not none { return false }
+// Returns whether every hire has ended, because the purse can't pay for the week to come.
+fn Game.pay_rent(edit self) -> Bool {
+  proved require @owed() <= @purse
+  claim @purse == old @purse - (old self).owed()
+  claim result == (@goes_on() and @purse < (old self).owed())
+
+  (rent, is_over) = (@rent(), @outcome() is not none)
+  @purse -= rent
+  if is_over or rent <= @purse { return false }
+
   @west.end_every_hire()
   @east.end_every_hire()
   true
@@ -188,7 +219,31 @@ pub fn Game.steer(edit self, side: Side, north: Micrometres?) {
   }
 }
 
+// One crew's machine has this status, and nothing else about the crews has changed.
+spec fn Game.is_same_but_for_hire(
+  self,
+  before: Game,
+  side: Side,
+  machine: Machine,
+  status: Status,
+) -> Bool {
+  @heading(side).is_same_but_for_hire(before.heading(side), machine, status)
+    and if side == :west { identical(@east, before.east) } else { identical(@west, before.west) }
+}
+
+spec fn Game.can_hire(self, side: Side, machine: Machine) -> Bool {
+  @heading(side).machines.status(machine) == :not_hired and @owed() + machine.rent <= @purse
+}
+
+pub spec fn Game.follows_hire(self, before: Game, side: Side, machine: Machine) -> Bool {
+  if not before.can_hire(side, machine) { return identical(self, before) }
+  @is_same_but_for_hire(before, side, machine, :on_the_way)
+}
+
 pub fn Game.hire(edit self, side: Side, machine: Machine) {
+  claim succeeds == (old self).can_hire(side, machine)
+  claim @follows_hire(old self, side, machine)
+
   if @heading(side).machines.is_hired(machine) { fail HireRefusal.already_hired }
   if @rent() + machine.rent > @purse { fail HireRefusal.too_dear }
   match side {
@@ -197,7 +252,20 @@ pub fn Game.hire(edit self, side: Side, machine: Machine) {
   }
 }
 
+spec fn Game.can_return(self, side: Side, machine: Machine) -> Bool {
+  status = @heading(side).machines.status(machine)
+  status == :on_the_way or (status == :delivered and is_open(@heading(side)))
+}
+
+pub spec fn Game.follows_return(self, before: Game, side: Side, machine: Machine) -> Bool {
+  if not before.can_return(side, machine) { return identical(self, before) }
+  @is_same_but_for_hire(before, side, machine, :not_hired)
+}
+
 pub fn Game.send_back(edit self, side: Side, machine: Machine) {
+  claim succeeds == (old self).can_return(side, machine)
+  claim @follows_return(old self, side, machine)
+
   heading = @heading(side)
   if not heading.machines.is_hired(machine) { fail HireRefusal.not_hired }
   if heading.machines.is_delivered(machine) and heading.is_blocked() {
@@ -214,6 +282,10 @@ pub fn Game.send_back(edit self, side: Side, machine: Machine) {
 pub data Fee { contract: Int, early_bonus: Int, step_penalty: Int, waste_penalty: Int, rent: Int }
 
 pub fn Game.fee(self, joint: Joint) -> Fee {
+  // The fee is docked exactly what has left the purse.
+  claim result.rent == 2000 - @purse
+  claim result.total() == Fee { ..result, rent: 0 }.total() - (2000 - @purse)
+
   Fee {
     contract: 10_000,
     early_bonus: 1000 * (@deadline - @weeks_worked),

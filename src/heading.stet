@@ -1,6 +1,6 @@
 // One crew's end of the works, and what a week's order does there.
 import random { Rng }
-import ./machines { Machine, Machines }
+import ./machines { Machine, Machines, Status }
 import ./meeting { find_joint, separation, stops_at_first_touch, touch, true_separation }
 import ./mountain { Band, Known, Mountain, Rock, Side, length }
 import ./passage { Fix, Passage, continues }
@@ -92,6 +92,18 @@ pub fn Heading.end_hire(edit self, machine: Machine) { @machines.set(machine, :n
 
 pub fn Heading.end_every_hire(edit self) { @machines = Machines {} }
 
+// One machine has this status, and nothing else has changed.
+pub spec fn Heading.is_same_but_for_hire(
+  self,
+  before: Heading,
+  machine: Machine,
+  status: Status,
+) -> Bool {
+  identical(self, Heading { ..before, machines: @machines }) and every other: Machine {
+    @machines.status(other) == if other == machine { status } else { before.machines.status(other) }
+  }
+}
+
 pub fn Heading.is_blocked(self) -> Bool { @blockage() is not none }
 
 // What keeps the wagons from the face, if anything does.
@@ -157,6 +169,8 @@ pub fn Heading.work(
   proved require @refusal(order) is none
   claim keeps_rules(old self, self, order)
   claim works_a_week(old self, self, order, result, mountain, other)
+  claim takes_delivery(old self, self, other)
+  claim @machines.owed() == (old @machines).owed()
   claim if result.has(:burst) { mountain.is_unknown_fault(@side, @depth() - 1, known) }
   claim if result.has(:burst) and mountain.suspects_every_fault() {
     mountain.is_suspect_ahead(@side, old @depth(), known)
@@ -258,7 +272,19 @@ spec fn gathers_water(before: Heading, after: Heading, order: Order, news: [Even
   after.water == max(before.water + after.walls.leaks() + inrush - lifted, 0)
 }
 
-spec fn is_open(heading: Heading) -> Bool { heading.walls.fall_weeks == 0 and heading.water < 250 }
+// Machines arrive exactly when a week ends with the rails clear, and without this crew's
+// breakthrough.
+pub spec fn takes_delivery(before: Heading, after: Heading, other: [Micrometres]) -> Bool {
+  if is_open(after) and not touch(after.passage.course, other) {
+    after.machines.have_arrived(before.machines)
+  } else {
+    after.machines == before.machines
+  }
+}
+
+pub spec fn is_open(heading: Heading) -> Bool {
+  heading.walls.fall_weeks == 0 and heading.water < 250
+}
 
 // The wagons run whatever the order is. Returns how many more loads they could take this week.
 fn Heading.clear_siding(edit self) -> Int {

@@ -192,6 +192,8 @@ fn gap(game: Game) -> Text {
 }
 
 fn money(game: Game) -> Text {
+  claim result.starts_with("Purse")
+
   "Purse: {wording.pounds(game.purse)}. Rent: {wording.pounds(game.rent())} a week."
 }
 

@@ -18,6 +18,7 @@ pub fn keeps_secrets(a: Game, b: Game) -> Bool {
 spec fn look_alike(a: Game, b: Game) -> Bool {
   a.weeks_worked == b.weeks_worked
     and a.deadline == b.deadline
+    and a.purse == b.purse
     and headings_look_alike(a.west, b.west)
     and headings_look_alike(a.east, b.east)
     and listen(a.west.passage.course, a.east.passage.course)

@@ -35,12 +35,21 @@ pub fn answer(edit game: Game, line: Str) -> Reply {
     == old game.weeks_worked
       + if command.parse(line) returns :work(orders) and (old game).allows(orders) { 1 } else { 0 }
 
+  // Only a week takes from the purse, and it takes the rent of what was on hire.
+  claim game.purse
+    == old game.purse
+      - if game.weeks_worked == old game.weeks_worked { 0 } else { (old game).owed() }
+
   // Each crew gets its own order, and no other line does any work.
   claim if command.parse(line) returns :work(orders) and (old game).allows(orders) {
     keeps_rules(old game.west, game.west, orders.west)
       and keeps_rules(old game.east, game.east, orders.east)
   } else if command.parse(line) returns :steer(side, north) {
     game.is_steered(old game, side, north)
+  } else if command.parse(line) returns :hire(side, machine) {
+    game.follows_hire(old game, side, machine)
+  } else if command.parse(line) returns :send_back(side, machine) {
+    game.follows_return(old game, side, machine)
   } else {
     identical(game, old game)
   }
