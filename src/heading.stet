@@ -152,6 +152,11 @@ pub fn Heading.pace(self, rock: Rock) -> Int {
 // The loads that the wagons can take out this week. Trips grow longer with the tunnel, and a
 // heading that's driven downhill has to pull its full wagons up.
 pub fn Heading.haulage(self) -> Int {
+  spec usual = (if @is_downhill { 42_000 } else { 50_000 }) / (600 + @depth())
+  claim if is_open(self) {
+    result == if @machines.engine == :delivered { 2 * usual } else { usual }
+  }
+
   if @is_blocked() { return 0 }
   effort = if @is_downhill { 42_000 } else { 50_000 }
   loads = effort / (600 + @depth())
@@ -219,6 +224,8 @@ pub spec fn works_a_week(
   is_through = touch(after.passage.course, other)
   stops_at_first_touch(after.passage.course, before.passage.course, other)
     and (order != :dig or digs_a_week(before, after, news, is_through))
+    and (order != :dig or keeps_pace(before, after, news, mountain, is_through))
+    and (order == :survey or shakes_sights(before, after))
     and (order != :survey or surveys(before.passage.fix, after.passage.fix, news))
     and finds_passage(before, order, news, other)
     and blocks_rails(before, after, order, news)
@@ -236,6 +243,35 @@ spec fn digs_a_week(before: Heading, after: Heading, news: [Event], is_through: 
     and metres <= 60
     and news.first() is some(:dug(told))
     and told == metres
+}
+
+// A crew begins another metre exactly while it has time left, unless something stops it. It works
+// at the drills' pace only if they were delivered before the week began.
+spec fn keeps_pace(
+  before: Heading,
+  after: Heading,
+  news: [Event],
+  mountain: Mountain,
+  is_through: Bool,
+) -> Bool {
+  depth = after.passage.course.size
+  week = if before.water >= 100 { 5760 } else { 8640 }
+  is_stopped = is_through or news.has(:burst) or news.has(:siding_filled) or depth == length
+  minutes_to_reach(depth - 1, before, mountain) < week
+    and (is_stopped or minutes_to_reach(depth, before, mountain) >= week)
+}
+
+spec fn minutes_to_reach(depth: Int, from: Heading, mountain: Mountain) -> Int {
+  has_drills = from.machines.drills == :delivered
+  range_list(from.passage.course.size, depth)
+    .sum(at => mountain.minutes_at(from.side, at, has_drills))
+}
+
+// Each metre adds to the doubt about direction, and twice as much with delivered drills.
+spec fn shakes_sights(before: Heading, after: Heading) -> Bool {
+  by_hand = 90 * (after.passage.course.size - before.passage.course.size)
+  added = after.passage.direction_doubt() - before.passage.direction_doubt()
+  added == if before.machines.drills == :delivered { 2 * by_hand } else { by_hand }
 }
 
 spec fn surveys(before: Fix, after: Fix, news: [Event]) -> Bool {
@@ -306,6 +342,8 @@ fn Heading.dig(
   proved require spare_wagons + siding_loads - @rubble >= 16
   claim 0 <= @hauled - old @hauled <= spare_wagons
   claim digs_a_week(old self, self, result, touch(@passage.course, other))
+  claim keeps_pace(old self, self, result, mountain, touch(@passage.course, other))
+  claim shakes_sights(old self, self)
   claim opens_leaks(old self, self, mountain)
   claim blocks_rails(old self, self, :dig, result)
   claim every event in result { event is not :found_passage(_) }
@@ -322,12 +360,16 @@ fn Heading.dig(
     events.push(:waded)
   }
 
+  spec week = minutes
   while minutes > 0 and not @touches(other) {
     invariant not events.has(:burst) and not events.has(:roof_fell)
 
     // A week has 5,760 to 8,640 minutes, and a metre takes 144 to 360 of them.
     invariant 5760 - 360 * (@depth() - start) <= minutes <= 8640 - 144 * (@depth() - start)
     invariant 0 <= @depth() - start <= 60
+    invariant minutes == week - minutes_to_reach(@depth(), old self, mountain)
+    invariant minutes_to_reach(@depth() - 1, old self, mountain) < week
+    invariant shakes_sights(old self, self)
     invariant wagons + @hauled == spare_wagons + old @hauled
 
     if @obstacle(wagons) is some(obstacle) {

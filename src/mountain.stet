@@ -80,6 +80,19 @@ pub spec fn Mountain.leaks_at(self, side: Side, depth: Int) -> Int {
   if 0 <= at < length { @rocks[at].leaks } else { 0 }
 }
 
+// The minutes that a metre takes to dig. A week has 8,640.
+pub spec fn Mountain.minutes_at(self, side: Side, depth: Int, has_drills: Bool) -> Int {
+  at = if side == :west { depth } else { length - 1 - depth }
+  if not 0 <= at < length { return 0 }
+  match @rocks[at] {
+    :granite => if has_drills { 8640 / 48 } else { 8640 / 24 }
+    :limestone => if has_drills { 8640 / 54 } else { 8640 / 40 }
+    :sandstone => if has_drills { 8640 / 60 } else { 8640 / 48 }
+    :shale => 8640 / 60
+    :fault => 8640 / 30
+  }
+}
+
 pub fn Mountain.is_suspect(self, side: Side, depth: Int) -> Bool {
   @suspected_faults.any(stretch => stretch.from <= side.from_west(depth) < stretch.to)
 }

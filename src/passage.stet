@@ -63,10 +63,14 @@ pub fn Passage.new(edit rng: Rng) -> Passage {
   Passage { sights: Sights(0, edit rng) }
 }
 
+// How far to the side of its aim a metre may land.
+pub spec fn Passage.direction_doubt(self) -> Int { @sights.skew_margin }
+
 // Digs one metre. The crew steers by where it believes itself to be. Sights that are shaken drift
 // twice as far.
 pub fn Passage.advance(edit self, is_shaken: Bool) {
   claim @course.size == (old @course).size + 1
+  claim @direction_doubt() == (old self).direction_doubt() + if is_shaken { 180 } else { 90 }
 
   // The believed offset follows the aim alone, so it gives no hint of the real one.
   claim @fix.offset.value

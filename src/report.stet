@@ -24,6 +24,7 @@ pub fn weekly(game: Game) -> List<Text> {
   claim any line in result { bounds_face(line, game.west) }
   claim any line in result { bounds_face(line, game.east) }
   claim any line in result { bounds_gap(line, game) }
+  claim any line in result { states_money(line, game) }
   claim warns_of_fault(result, :west) == game.nears_suspect_rock(:west)
   claim warns_of_fault(result, :east) == game.nears_suspect_rock(:east)
   claim tells_of_hammers(result, listen(game.west.passage.course, game.east.passage.course))
@@ -192,7 +193,7 @@ fn gap(game: Game) -> Text {
 }
 
 fn money(game: Game) -> Text {
-  claim result.starts_with("Purse")
+  claim result.starts_with("Purse") and states_money(result, game)
 
   "Purse: {wording.pounds(game.purse)}. Rent: {wording.pounds(game.rent())} a week."
 }
@@ -249,4 +250,11 @@ spec fn bounds_gap(line: Str, game: Game) -> Bool {
       and left.covers((length - west.course.size - east.course.size) * 1_000_000)
       and left.margin * 100_000 < west.fix.distance.margin + east.fix.distance.margin + 150_000
   }
+}
+
+spec fn states_money(line: Str, game: Game) -> Bool {
+  opaque
+
+  (purse, rent) = (decimal_with_commas(game.purse), decimal_with_commas(game.owed()))
+  line == "Purse: £" + purse + ". Rent: £" + rent + " a week."
 }
