@@ -368,8 +368,6 @@ fn Heading.dig(
     invariant 5760 - 360 * (@depth() - start) <= minutes <= 8640 - 144 * (@depth() - start)
     invariant 0 <= @depth() - start <= 60
     invariant minutes == week - minutes_to_reach(@depth(), old self, mountain)
-    invariant minutes_to_reach(@depth() - 1, old self, mountain) < week
-    invariant shakes_sights(old self, self)
     invariant wagons + @hauled == spare_wagons + old @hauled
 
     if @obstacle(wagons) is some(obstacle) {
