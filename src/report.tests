@@ -1,7 +1,7 @@
 import ./engineer { Engineer }
 
 test "no fault bursts and no roof falls without a warning in that week's report" {
-  player = Engineer { probes: false, lines: false }
+  player = Engineer { probes: false, lines: false, hires: each(false, true) }
   var game = Game(u32(each(0..10)))
   while game.outcome() is none {
     told =
