@@ -35,7 +35,7 @@ These hold with any machines. Each line ends with where its proof stops.
 - **Orders.** A pair of orders takes a week exactly when both are legal, and otherwise changes nothing. Nor does a question or a mistake. A crew behind a fall can always line, and a flooded one can always pump. Any order that a refusal advises is legal. Reading the typed words is only tested.
 - **Digging.** No order moves tunnel that's already dug, and only digging adds to it. A week's digging makes 16 to 60 m, unless a breakthrough, a burst or the far side of the mountain cuts it short. Each metre takes the time that its rock's pace gives, and a crew uses its whole week, or two thirds if it's wading, unless one of those stops it or it reports a full siding. That the siding really is full then is only tested.
 - **The purse.** It starts at £2,000, is never overdrawn, and can pay for the coming week while the game goes on. Each week takes exactly the rent of every hired machine, and no other line takes anything. Each report gives the true purse and rent, and the fee is docked exactly what left the purse. Printing the ending's account is only tested.
-- **Hiring.** A hire is accepted exactly when the crew lacks that machine and the purse can pay the whole rent with it. A return is accepted exactly when the machine is on its way, or is delivered and the rails are clear. Either changes that one machine alone, and a refusal changes nothing. A crew's machines are delivered exactly when its week ends with no fall or flood, which a breakthrough can forestall. Every hire ends exactly when the game goes on and the purse can't pay for another week. Which refusal is given, and what the news and the report say of the machines, are only tested, against a slow ledger.
+- **Hiring.** A hire is accepted exactly when the crew lacks that machine and the purse can pay the whole rent with it. A return is accepted exactly when the machine is on its way, or is delivered and the rails are clear. Either changes that one machine alone, and a refusal changes nothing. A crew's machines are delivered exactly when its turn ends with its rails clear and the passages still apart. Every hire ends exactly when the game goes on and the purse can't pay for another week. Which refusal is given, and what the news and the report say of the machines, are only tested, against a slow ledger.
 - **Machines.** A machine works in a week exactly when it's on hire and delivered as that week begins. Drills then give their pace in each rock, and double what each metre adds to the doubt about direction. An engine doubles what the wagons can take, and pumps lift 120 more barrels. That drills double the real error too, and the pace and loads that are printed, are only tested. So is that a game with no hires plays and pays as it did before there were machines.
 - **Surveys and steering.** A survey's bounds lie inside the earlier ones, and are narrower unless those were exact. Once they're rounded, the ± figure never grows. A steer sets that crew's aim alone, and each metre dug moves its believed position up to 5 cm toward the aim. No order changes an aim, and only digging and surveying change a believed position or its bounds. How much doubt a survey removes, how fast digging adds it, and the aim that's printed are only tested.
 - **Bounds.** Each real face is within the bounds that its report prints, both along and across the line. The rock that's really left is within the bounds of "Left to dig".
