@@ -463,17 +463,15 @@ test "a short purse isn't news once time has run out" {
   expect game.purse == 200 and ending.has("== OUT OF TIME ==") and not ending.has(hires_ended)
 }
 
-// On mountain 12, these 32 weeks leave West one week from breaking through.
-const first_28_weeks =
+// On mountain 12, these leave West one week from breaking through.
+const first_32_weeks =
   "d, d, d, d, d, d, d, d, d, d, pr d, d l, l pr, d, d, d, s, d, d, d, d, d, d, "
-    + "d l, d pr, d, d, s l"
-
-const next_4_weeks = "d pu, d s, d, d"
+    + "d l, d pr, d, d, s l, d pu, d s, d, d"
 
 test "the week of the breakthrough is charged to both crews, and the fee is docked" {
   (last_lines, rent, fee) = each(("hire east drills, d", "-120", "11,280"), ("d", "   0", "11,400"))
   var game = Game(12)
-  ending = type_lines(edit game, "{first_28_weeks}, {next_4_weeks}, {last_lines}")
+  ending = type_lines(edit game, "{first_32_weeks}, {last_lines}")
   expect game.weeks_worked == 33 and news_of(ending, :east) == []
   expect ending.join("\n")
     .contains("  Machines hired             {rent}\n  Your fee, in pounds      {fee}\n")
@@ -489,7 +487,7 @@ test "a short purse isn't news after the breakthrough, whichever crew makes it" 
 test "the purse comes between what's left to dig and the hammers" {
   var game = Game(12)
   [gap, purse, hammers, _] =
-    type_lines(edit game, "{first_28_weeks}, {next_4_weeks}").last_items(4) else panic("no report")
+    type_lines(edit game, "{first_32_weeks}").last_items(4) else panic("no report")
   expect gap.starts_with("Left to dig")
     and purse.starts_with("Purse")
     and hammers.starts_with("HAMMERS")
