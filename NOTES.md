@@ -1,7 +1,8 @@
 # Notes
 
 ## Open questions
-- Does the crew that breaks through get that week's delivery? Here it doesn't, since the breakthrough ends its week early, as it does for falls and water. If East breaks through, West has already finished its week, and had its delivery. The rent is the same either way.
+- Should a run stop at the geologist's warning? The ticket for runs doesn't list that stop, but it leaves out the reports, so `d 6` on mountain 78 would meet a burst with no warning, against rule 8. Here rule 8 wins: a run stops before any later week whose report warns a crew that's ordered to dig. That includes false alarms, since stopping only for real faults would give them away, against rule 11. It also includes a stretch whose fault is already tamed, as the warning does.
+- Should a run also stop at "IT MAY FALL THIS WEEK", or at the hammers? Here it doesn't, since neither the ticket nor a rule that must hold asks for it. So in a run a roof can fall, or the crews can pass, with no warning shown.
 
 ## Rules that must always hold
 1. A survey never moves tunnel that I've already dug, and never leaves me knowing less.
@@ -18,6 +19,8 @@
 12. My purse is never overdrawn. Each week takes exactly the rent of what I have on hire, and my fee is docked exactly what left the purse.
 13. No machine is delivered past a fall or a flood, and none does anything before its delivery or after its hire ends.
 14. Rules 1 to 11 hold with any machines. If I hire nothing, the game plays and pays as it did before there were machines.
+15. A run leaves my game and my purse exactly as if I had typed its orders once for each week that it played, and I see all the news of those weeks.
+16. A run never plays more weeks than I asked for, or any after the game has ended.
 
 ## Other rules
 The game's `help` (src/help.txt) gives the numbers for each order and each machine.
@@ -34,10 +37,15 @@ The game's `help` (src/help.txt) gives the numbers for each order and each machi
 - The geologist warns a crew exactly when one of the 60 metres ahead of its face is both in a suspected stretch and not known, even if the fault there is already tamed.
 - "Probed for N m ahead." gives that crew's own probe. It appears when that reaches past the face and there's no warning.
 - If either crew can't carry out its order, neither works, and no week passes.
+- A count is a last word of digits alone, after one or two orders, and may have leading zeros. A count of 1 is the same as none. A mistyped order is answered first, then a count outside 1 to 99, and only then an order that a crew can't carry out.
+- A run prints each week's news under a line such as "-- Week 4 --", and then one report or the ending. If its first week is refused, the reply is the usual refusal alone.
+- A run that stops early follows its news with the refusal's first line, if there is one, then "Stopped after 1 of 3 weeks." and the report. There's no "Stopped" line if it did all its weeks or the game ended.
+- A run that stops because every hire has ended doesn't try the next week, so it gives no refusal. If the next week is both refused and warned of, the refusal is given.
+- A run's first week is played even under the geologist's warning, which the player has seen. A stop for a later warning has no line of its own, since the report gives it.
 - A roof fall or a flood stops the wagons, and with them digging, probing and surveying. Lining and pumping can go on.
 - The wagons take less as a passage grows, and less again if they climb to the portal. Once they're full, a crew digs on until 30 loads wait in the siding.
 - The tunnel falls steadily from one portal to the other, so only the crew from the high portal ever has to pump.
-- Overdue weak rock has an even chance of falling each week, unless the crew is lining. The report always warns first.
+- Overdue weak rock has an even chance of falling each week, unless the crew is lining. That week's report always warns first, but a run may leave that report out.
 - Lining takes the ground that will fall soonest, and then the ground that's only wet.
 - A survey removes four fifths of the doubt gathered since the last one, and a quarter of the rest.
 - A crew's aim stays as it is until the next `steer`, even after a survey.
@@ -50,6 +58,7 @@ The game's `help` (src/help.txt) gives the numbers for each order and each machi
 - Each column of a chart shows the middle metre of 30, so the last chart may stop short of the joint. A `*` marks a place that both crews share at that scale, whether or not they touch.
 - Each crew may hire one each of drills, an engine and pumps. Hiring and returning take no time.
 - A machine is delivered at the end of the first week that leaves its crew's rails clear, and works from the next. One that's returned and hired again has to be delivered again.
+- The crew that breaks through gets no delivery that week. If that's East, West has already finished its week, and had its delivery.
 - Drills shake the sights even in rock where they're no faster. The error that they've added stays when they go, until a survey.
 - Hired pumps add to what's lifted under any order, `pump` included, even behind a fall or a flood. The crew that digs uphill may hire them too, though they have nothing to lift.
 - A hire is refused if the crew already has that machine on hire, or else if the purse couldn't pay the coming week's whole rent with it. A return is refused if the machine isn't on hire, or if it's been delivered and the rails are blocked.
