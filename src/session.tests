@@ -545,3 +545,11 @@ test "the opening mentions the purse and hire, and help gives each machine's ren
     expect printed.any(line => line.starts_with("  {machine.name.pad_end(8)}£{machine.rent}. "))
   }
 }
+
+test "the crew that breaks through gets no delivery that week" {
+  (orders, deliveries) = each(("d r", ""), ("r d", "West: Delivered: engine."))
+  var game = game_in(:sandstone)
+  ending = type_lines(edit game, "d, d, d, s, ".repeat(6) + "d, hire w e, hire e e, {orders}")
+  expect game.outcome() is some(:breakthrough(_))
+  expect ending.filter(line => line.contains("Delivered")).join("\n") == deliveries
+}
