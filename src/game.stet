@@ -107,6 +107,13 @@ pub spec fn Game.allows(self, orders: Orders) -> Bool {
   @west.can_do(orders.west) and @east.can_do(orders.east)
 }
 
+pub fn Game.refusal(self, orders: Orders) -> Refused? {
+  claim (result is none) == @allows(orders)
+
+  if @west.refusal(orders.west) is some(reason) { return Refused { side: :west, reason } }
+  Refused { side: :east, reason: try @east.refusal(orders.east) }
+}
+
 // The west crew works first, so the east crew digs with what it has learned. If it breaks through,
 // the east crew has nothing left to do.
 pub fn Game.play_week(edit self, orders: Orders) -> News {
@@ -154,8 +161,7 @@ pub fn Game.play_week(edit self, orders: Orders) -> News {
   claim if succeeds and result.west.has(:burst) { (old self).nears_suspect_rock(:west) }
   claim if succeeds and result.east.has(:burst) { (old self).nears_suspect_rock(:east) }
 
-  if @west.refusal(orders.west) is some(reason) { fail Refused { side: :west, reason } }
-  if @east.refusal(orders.east) is some(reason) { fail Refused { side: :east, reason } }
+  if @refusal(orders) is some(refused) { fail refused }
 
   @weeks_worked += 1
   west = @west.work(orders.west, @mountain, @known(), @east.passage.course)

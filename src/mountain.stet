@@ -3,6 +3,7 @@ import random { Rng }
 
 pub const length = 1800
 const gradient = 50  // The floor falls one metre in this many, from the high portal to the low.
+const warning_metres = 60  // The most that a crew can dig in a week.
 
 pub table Side | title: Str {
   west         | "West"
@@ -95,6 +96,17 @@ pub spec fn Mountain.minutes_at(self, side: Side, depth: Int, has_drills: Bool) 
 
 pub fn Mountain.is_suspect(self, side: Side, depth: Int) -> Bool {
   @suspected_faults.any(stretch => stretch.from <= side.from_west(depth) < stretch.to)
+}
+
+// Whether the geologist warns a crew whose face is at `depth`.
+pub fn Mountain.calls_for_warning(self, side: Side, depth: Int, known: Known) -> Bool {
+  claim result == @is_suspect_ahead(side, depth, known)
+
+  for ahead in depth..depth + warning_metres {
+    if @is_suspect(side, ahead) and not known.has(side, ahead) { return true }
+  }
+
+  false
 }
 
 // `at` counts from the west.

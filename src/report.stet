@@ -15,7 +15,6 @@ import ./walls { Walls }
 import ./water { flood_level, wading_level }
 import ./wording { announces_breakthrough, spelled_distance, spelled_offset }
 
-const warning_metres = 60  // The most that a crew can dig in a week.
 const fault_warning = "The geologist suspects a fault in the unprobed rock just ahead."
 const passed_warning = "The sound comes through the side wall. THE CREWS HAVE PASSED EACH OTHER."
 
@@ -138,12 +137,7 @@ fn ground_ahead(heading: Heading, mountain: Mountain, known: Known) -> Text? {
     or if probed > 0 { result == "Probed for {probed} m ahead." } else { result is none }
 
   depth = heading.depth()
-  for ahead in depth..depth + warning_metres {
-    if mountain.is_suspect(heading.side, ahead) and not known.has(heading.side, ahead) {
-      return fault_warning
-    }
-  }
-
+  if mountain.calls_for_warning(heading.side, depth, known) { return fault_warning }
   if heading.probed_to <= depth { return none }
   "Probed for {heading.probed_to - depth} m ahead."
 }
