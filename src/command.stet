@@ -3,12 +3,13 @@ import ./game { Orders }
 import ./heading { Order }
 import ./machines { Machine }
 import ./mountain { Side }
+import ./runs { Count }
 import ./units { Micrometres, metre }
 
 const max_shift = 100 * metre  // As far as a passage could turn in the whole mountain.
 
 pub type Command =
-  | work(Orders)
+  | work(Orders, Count)
   | steer(Side, north: Micrometres?)
   | hire(Side, Machine)
   | send_back(Side, Machine)
@@ -19,6 +20,7 @@ pub type Command =
 pub table Mistake | message: Str {
   unknown         | "Give an order for each crew, west first, as in \"dig survey\", or type help."
   ambiguous       | "Type pr to probe, or pu to pump."
+  bad_count       | "Give a count of 1 to 99 weeks."
   bad_steer       | "Steer as in \"steer west 2.5 north\", by up to 100 m, or \"steer west plan\"."
   bad_hire        | "Name a side and drills, engine or pumps: \"hire west drills\" or \"return w d\"."
 }
@@ -36,10 +38,20 @@ pub fn parse(line: Str) -> Command {
     ["hire", side, machine] => :hire(parse_side(side, :bad_hire), parse_machine(machine))
     ["return", side, machine] => :send_back(parse_side(side, :bad_hire), parse_machine(machine))
     ["hire", ..] | ["return", ..] => fail Mistake.bad_hire
-    [both] => :work(Orders { west: parse_order(both), east: parse_order(both) })
-    [west, east] => :work(Orders { west: parse_order(west), east: parse_order(east) })
+    [both] => parse_work(both, both)
+    [both, count] if is_count(count) => parse_work(both, both, count)
+    [west, east] => parse_work(west, east)
+    [west, east, count] if is_count(count) => parse_work(west, east, count)
     else => fail Mistake.unknown
   }
+}
+
+fn is_count(word: Str) -> Bool { word.bytes.all(byte => byte.is_digit()) }
+
+fn parse_work(west: Str, east: Str, count: Str = "1") -> Command {
+  orders = Orders { west: parse_order(west), east: parse_order(east) }
+  weeks = count.to_int() else fail Mistake.bad_count
+  :work(orders, Count.of(weeks) else fail Mistake.bad_count)
 }
 
 fn parse_order(word: Str) -> Order {

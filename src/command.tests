@@ -1,11 +1,11 @@
 test "orders come west first, and may be shortened" {
   expect parse(each("dig survey", "d s", "  DIG \t Sur "))
-    == :work(Orders { west: :dig, east: :survey })
+    == :work(Orders { west: :dig, east: :survey }, 1)
 }
 
 test "a single order is for both crews" {
   order = each(Order.all)
-  expect parse(order.name) == :work(Orders { west: order, east: order })
+  expect parse(order.name) == :work(Orders { west: order, east: order }, 1)
 }
 
 test "anything else is a mistake" {
@@ -38,5 +38,32 @@ test "any other line that begins with hire or return is shown the right form" {
 
 test "hire and return can't be shortened, so r is still a rest" {
   expect parse(each("h w d", "r w d", "ret w d", "hired w d")) fails :unknown
-  expect parse("re r") == :work(Orders { west: :rest, east: :rest })
+  expect parse("re r") == :work(Orders { west: :rest, east: :rest }, 1)
+}
+
+test "a count may follow one order or two" {
+  count = each(1..=99)
+  expect parse("d {count}") == :work(Orders { west: :dig, east: :dig }, count)
+  expect parse(" Dig survey\t{count.zero_pad(30)} ")
+    == :work(Orders { west: :dig, east: :survey }, count)
+}
+
+test "a count has to be from 1 to 99" {
+  count = each("0", "00", "100", "18446744073709551619", "99999999999999999999")
+  expect parse("{each("d", "pump", "d s")} {count}") fails :bad_count
+}
+
+test "a mistake in the orders comes before one in the count" {
+  count = each("0", "3", "100")
+  expect parse("{each("p", "p d", "d p", "p blast")} {count}") fails :ambiguous
+  expect parse("{each("blast", "d blast", "blast p", "d d d")} {count}") fails :unknown
+}
+
+test "only a last word of digits alone is a count, and only after orders" {
+  expect parse(
+    each("d -1", "d +3", "d 3.0", "d 3x", "d ٣", "3", "3 3", "3 d", "d 3 d", "d 3 3", "p d x")
+  ) fails :unknown
+  expect parse("{each("help", "report", "quit")} 3") fails :unknown
+  expect parse(each("hire 3", "hire w d 3")) fails :bad_hire
+  expect parse("steer west 3") fails :bad_steer
 }

@@ -6,6 +6,7 @@ import ./heading { keeps_rules }
 import ./machines { Machine }
 import ./mountain { Side }
 import ./report
+import ./runs { Count }
 import ./story
 import ./wording { announces_breakthrough }
 
@@ -33,7 +34,11 @@ pub fn answer(edit game: Game, line: Str) -> Reply {
   // A week passes exactly when the line gives a legal pair of orders.
   claim game.weeks_worked
     == old game.weeks_worked
-      + if command.parse(line) returns :work(orders) and (old game).allows(orders) { 1 } else { 0 }
+      + if command.parse(line) returns :work(orders, _) and (old game).allows(orders) {
+        1
+      } else {
+        0
+      }
 
   // Only a week takes from the purse, and it takes the rent of what was on hire.
   claim game.purse
@@ -41,7 +46,7 @@ pub fn answer(edit game: Game, line: Str) -> Reply {
       - if game.weeks_worked == old game.weeks_worked { 0 } else { (old game).owed() }
 
   // Each crew gets its own order, and no other line does any work.
-  claim if command.parse(line) returns :work(orders) and (old game).allows(orders) {
+  claim if command.parse(line) returns :work(orders, _) and (old game).allows(orders) {
     keeps_rules(old game.west, game.west, orders.west)
       and keeps_rules(old game.east, game.east, orders.east)
   } else if command.parse(line) returns :steer(side, north) {
@@ -56,7 +61,7 @@ pub fn answer(edit game: Game, line: Str) -> Reply {
 
   asked = command.parse(line) catch mistake { return Reply { lines: [mistake.message] } }
   match asked {
-    :work(orders) => work(edit game, orders)
+    :work(orders, count) => work(edit game, orders, count)
     :steer(side, north) => {
       game.steer(side, north)
       crew_reply(side, report.steering(game.heading(side).passage.aim))
@@ -73,19 +78,18 @@ spec fn ends_with(lines: [Text], last: [Text]) -> Bool {
   last.size <= lines.size and lines[lines.size - last.size..] == last
 }
 
-fn work(edit game: Game, orders: Orders) -> Reply {
+fn work(edit game: Game, orders: Orders, count: Count) -> Reply {
   proved require game.goes_on()
   claim announces_breakthrough(result.lines) == game.is_through()
 
-  news = story.news(game.play_week(orders)) catch refused {
-    return Reply {
-      lines: ["{refused.side.title}: {refused.reason.message}", "Give both orders again."],
-    }
+  run = runs.play(edit game, orders, count) catch refused {
+    return Reply { lines: [story.refusal(refused), "Give both orders again."] }
   }
 
+  news = story.run_news(run)
   match game.outcome() {
     some(outcome) => Reply { lines: news + story.ending(game, outcome), is_last: true }
-    none => Reply { lines: news + report.weekly(game) }
+    none => Reply { lines: news + story.early_stop(run) + report.weekly(game) }
   }
 }
 

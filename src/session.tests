@@ -553,3 +553,128 @@ test "the crew that breaks through gets no delivery that week" {
   expect game.outcome() is some(:breakthrough(_))
   expect ending.filter(line => line.contains("Delivered")).join("\n") == deliveries
 }
+
+// What a reply says before the report that it ends with.
+fn before_report(printed: [Text], game: Game) -> List<Text> {
+  last = report.weekly(game)
+  expect printed.last_items(last.size) == last
+  printed[..printed.size - last.size]
+}
+
+test "a run gives each week's news under its number, and then one report" {
+  var game = Game(12)
+  printed = type_lines(edit game, "dig 3")
+  expect before_report(printed, game).join("\n") == """
+    -- Week 1 --
+    West: Dug about 24 m.
+    West: Struck granite.
+    East: Dug about 37 m.
+    East: Struck limestone.
+    East: Struck granite.
+    -- Week 2 --
+    West: Dug about 24 m.
+    East: Dug about 24 m.
+    -- Week 3 --
+    West: Dug about 24 m.
+    East: Dug about 24 m.
+    """
+  expect printed.has("== Week 4 of 37 ==") and printed.has("Left to dig: 1642.5 m (±1.4).")
+  expect position_of(printed, :west) == "West  72.2 m (±0.6) in, on the line (±0.3)"
+}
+
+test "drills that are delivered in a run work for the rest of it" {
+  var game = Game(12)
+  printed = type_lines(edit game, "hire w d, d r 3")
+  expect news_of(printed, :west) == [
+    "Dug about 24 m.", "Struck granite.", "Delivered: drills.", "Dug about 48 m.",
+    "Dug about 48 m.",
+  ]
+  expect news_of(printed, :east) == ["Rested.", "Rested.", "Rested."]
+  expect printed.has("Purse: £1,640. Rent: £120 a week.")
+}
+
+test "a run that's stopped by a refusal gives its first line" {
+  var game = Game(7)
+  printed = type_lines(edit game, "d, l r 3")
+  expect printed.has("== Week 3 of 35 ==")
+  expect before_report(printed, game) == [
+    "-- Week 2 --",
+    "West: Lined 60 m.",
+    "East: Rested.",
+    "West: There's no bad ground to line.",
+    "Stopped after 1 of 3 weeks.",
+  ]
+}
+
+test "the end of every hire stops a run, unless that was its last week anyway" {
+  var game = Game(12), exact = Game(12)
+  stopped = "Stopped after 8 of 10 weeks."
+  printed = type_lines(edit game, "hire w d, hire e d, r 10")
+  expect before_report(printed, game).last_items(5)
+    == ["-- Week 8 --", "West: Rested.", "East: Rested.", hires_ended, stopped]
+  expect printed.has("== Week 9 of 37 ==") and printed.has("Purse: £80. Rent: £0 a week.")
+  expect type_lines(edit exact, "hire w d, hire e d, r 8")
+    == printed.filter(line => line != stopped)
+}
+
+test "a run that can't begin changes nothing, and a count of 1 is the same as none" {
+  var game = Game(12), plain = Game(12)
+  expect type_lines(edit game, "pump 3")
+    == ["West: There's no water at the face.", "Give both orders again."]
+  for line in ["d 0", "d d 100", "d 99999999999999999999"] {
+    expect type_lines(edit game, line) == ["Give a count of 1 to 99 weeks."]
+  }
+
+  expect type_lines(edit game, "p d 3") == ["Type pr to probe, or pu to pump."]
+  for line in ["d -1", "3"] {
+    expect type_lines(edit game, line)
+      == [`Give an order for each crew, west first, as in "dig survey", or type help.`]
+  }
+
+  printed = type_lines(edit game, "d 1")
+  expect printed == type_lines(edit plain, "d") and printed[0] == "West: Dug about 24 m."
+}
+
+test "the deadline ends a run, with no report and no word of stopping" {
+  var game = Game(12)
+  reply = answer(edit game, "r 99")
+  news = List.filled_by(37, at => "-- Week {at + 1} --\nWest: Rested.\nEast: Rested.\n").join("")
+  printed = reply.lines.join("\n")
+  expect reply.is_last and printed.starts_with("{news}\n== OUT OF TIME ==")
+  expect printed.contains("Your faces were 1800 m short")
+  expect not printed.contains("Stopped") and not printed.contains("== Week")
+}
+
+test "a breakthrough ends a run, with no word of stopping" {
+  var game = Game(12)
+  ending = type_lines(edit game, "{first_32_weeks}, d 5")
+  expect ending[..4]
+    == ["-- Week 33 --", "West: Dug about 16 m.", "", "== BREAKTHROUGH in week 33 of 37 =="]
+  expect ending.has("  Your fee, in pounds      11,400")
+  expect not ending.any(line => line.contains("Stopped"))
+}
+
+test "a run stops to show the geologist's warning, so no fault bursts without one" {
+  var game = Game(78)
+  for played in [4, 1] {
+    printed = type_lines(edit game, "d 6")
+    expect before_report(printed, game).last_items(2)
+      == ["East: Dug about 24 m.", "Stopped after {played} of 6 weeks."]
+    expect outlook_of(printed, :west) == [warning] and not printed.has("West: {burst}")
+  }
+
+  // The week after the burst is both refused and warned of.
+  last = type_lines(edit game, "d 6")
+  expect last.has("West: {burst}") and outlook_of(last, :west) == [warning]
+  expect before_report(last, game).last_items(2) == [
+    "West: A roof fall blocks the rails. Order line to clear it.",
+    "Stopped after 1 of 6 weeks.",
+  ]
+}
+
+test "a run that's stopped by the end of every hire doesn't try the next week" {
+  var game = Game(7)
+  printed = type_lines(edit game, "{hire_everything}, r 3, d r, l r 3")
+  expect before_report(printed, game).last_items(2) == [hires_ended, "Stopped after 1 of 3 weeks."]
+  expect type_lines(edit game, "l r")[0] == "West: There's no bad ground to line."
+}

@@ -1,9 +1,10 @@
 // What the player is told as things happen: the commission, each week's news and the ending.
 import ./charts
-import ./game { Game, News, Outcome }
+import ./game { Game, News, Outcome, Refused }
 import ./heading { Event }
 import ./meeting { Joint, miss, width }
 import ./mountain { Band, Stretch, length }
+import ./runs { Run }
 import ./units { decimetre, metre }
 import ./wording { announces_breakthrough, figure, spelled_offset, spelled_sideways }
 
@@ -31,6 +32,25 @@ pub fn commission(game: Game, seed: u32) -> List<Text> {
 fn suspicion(stretch: Stretch) -> Text {
   from_east = "{length - stretch.to} to {length - stretch.from} m from the east"
   "  {stretch.from} to {stretch.to} m from the west ({from_east})"
+}
+
+pub fn refusal(refused: Refused) -> Text { "{refused.side.title}: {refused.reason.message}" }
+
+pub fn run_news(run: Run) -> List<Text> {
+  var lines = List<Text>()
+  for at, week in run.weeks {
+    if run.count > 1 { lines.push("-- Week {run.first_week + at} --") }
+    lines.append(news(week))
+  }
+
+  lines
+}
+
+// It's empty if the run did all its weeks.
+pub fn early_stop(run: Run) -> List<Text> {
+  if run.weeks.size == run.count { return [] }
+  stopped = "Stopped after {run.weeks.size} of {run.count} weeks."
+  if run.refused is some(refused) { [refusal(refused), stopped] } else { [stopped] }
 }
 
 pub fn news(news: News) -> List<Text> {
