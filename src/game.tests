@@ -174,7 +174,7 @@ fn Game.with_other_rock(self, known: Known) -> Game {
 }
 
 test "no reply depends on rock that's still unknown" (seed: u32) {
-  hires = each(false, true)
+  (hires, count) = (each(false, true), each("", " 5"))
   var game = Game(seed), rng = random.new(seed)
   expect session.opening(game, seed) == session.opening(game.with_other_rock(game.known()), seed)
   while game.outcome() is none {
@@ -183,7 +183,7 @@ test "no reply depends on rock that's still unknown" (seed: u32) {
     line: Text = if rng.below(8) == 0 {
       ["report", "help", "steer east 1 north", "line", "pump", "survey"][rng.below(6)]
     } else {
-      "{orders.west.name} {orders.east.name}"
+      "{orders.west.name} {orders.east.name}{count}"
     }
 
     before = copy game
@@ -206,6 +206,7 @@ test "until a survey or the hammers, no reply depends on where the passages real
   var game = sandstone_game(seed), twin = sandstone_game(seed +% 1), rng = random.new(seed)
   var lines: List<Text> = [
     "dig", "dig", "dig probe", "probe dig", "steer west 2 north", "steer east 1 south", "pump",
+    "dig 3",
   ]
   if each(false, true) {
     lines.append(["hire w d", "return w d", "hire e d", "hire e e"])
