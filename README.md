@@ -25,6 +25,8 @@ On mountain 7, `dig` and then `dig survey` give:
     Purse: £2,000. Rent: £0 a week.
     Orders for west and east?
 
+Add a count of 1 to 99, as in `dig survey 3` or `d 3`, to repeat the orders for up to that many weeks. You get each week's news and then one report. The run stops early if a crew can't carry out its order, if every hire ends, or if the geologist has a warning for a crew that's about to dig again. It doesn't stop for a weak roof or for hammers.
+
 Each crew can also hire drills for hard rock, an engine for a long haul and pumps for a wet face, as in `hire west drills` and `return west drills`. A machine takes at least a week to arrive, and its rent comes from a purse of £2,000 and off your fee.
 
 When the game ends, a chart shows where the passages really ran.

@@ -678,3 +678,8 @@ test "a run that's stopped by the end of every hire doesn't try the next week" {
   expect before_report(printed, game).last_items(2) == [hires_ended, "Stopped after 1 of 3 weeks."]
   expect type_lines(edit game, "l r")[0] == "West: There's no bad ground to line."
 }
+
+test "help explains the count" {
+  var game = Game(12)
+  expect type_lines(edit game, "help").any(line => line.starts_with("Add a count of 1 to 99"))
+}
