@@ -161,6 +161,10 @@ pub fn Game.play_week(edit self, orders: Orders) -> News {
   claim if succeeds and result.west.has(:burst) { (old self).nears_suspect_rock(:west) }
   claim if succeeds and result.east.has(:burst) { (old self).nears_suspect_rock(:east) }
 
+  // A fault bursts only on a crew that's digging.
+  claim if succeeds and result.west.has(:burst) { orders.west == :dig }
+  claim if succeeds and result.east.has(:burst) { orders.east == :dig }
+
   if @refusal(orders) is some(refused) { fail refused }
 
   @weeks_worked += 1

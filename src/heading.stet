@@ -176,6 +176,7 @@ pub fn Heading.work(
   claim works_a_week(old self, self, order, result, mountain, other)
   claim takes_delivery(old self, self, other)
   claim @machines.owed() == (old @machines).owed()
+  claim if result.has(:burst) { order == :dig }
   claim if result.has(:burst) { mountain.is_unknown_fault(@side, @depth() - 1, known) }
   claim if result.has(:burst) and mountain.suspects_every_fault() {
     mountain.is_suspect_ahead(@side, old @depth(), known)

@@ -1,6 +1,6 @@
 // A run: one pair of orders, carried out week after week.
 import ./game { Game, News, Orders, Refused }
-import ./heading { Order }
+import ./heading { Order, keeps_rules }
 import ./mountain { Side }
 
 pub type Count = Int where 1 <= it <= 99
@@ -15,10 +15,31 @@ pub data Run {
 // Fails if the first week is refused.
 pub fn play(edit game: Game, orders: Orders, count: Count) -> Run {
   proved require game.goes_on()
+  claim succeeds == (old game).allows(orders)
+  claim if fails { identical(game, old game) }
+  claim if succeeds { follows_run(old game, game, orders, count) }
+  claim if succeeds { is_news_between(old game, game, orders, result.weeks) }
+  claim if succeeds { stops_in_time(result.weeks) }
+  claim if succeeds {
+    result.first_week == old game.weeks_worked + 1 and result.count == count
+  }
+
+  // It stops early only for one of these reasons.
+  claim if succeeds and result.weeks.size < count and game.goes_on() {
+    not game.allows(orders)
+      or result.weeks[result.weeks.size - 1].hires_ended
+      or (orders.west == :dig and game.nears_suspect_rock(:west))
+      or (orders.east == :dig and game.nears_suspect_rock(:east))
+  }
 
   first_week = game.weeks_worked + 1
   var weeks: List<News> = [game.play_week(orders)]
   while weeks.size < count and game.outcome() is none and not weeks[weeks.size - 1].hires_ended {
+    invariant follows_run(old game, game, orders, count)
+    invariant is_news_between(old game, game, orders, weeks)
+    invariant stops_in_time(weeks)
+    invariant weeks[weeks.size - 1].hires_ended or game.owed() == (old game).owed()
+
     if game.refusal(orders) is some(refused) { return Run { first_week, count, weeks, refused } }
 
     // No fault may burst without a warning, so the player has to see this week's report.
@@ -33,4 +54,50 @@ pub fn play(edit game: Game, orders: Orders, count: Count) -> Run {
 // It goes by the warning and not by the real rock, or a stop would give a fault away.
 fn risks_burst(game: Game, side: Side, order: Order) -> Bool {
   order == :dig and game.mountain.calls_for_warning(side, game.heading(side).depth(), game.known())
+}
+
+// From 1 to `count` weeks have passed, just as if these orders had been given for each.
+pub spec fn follows_run(before: Game, after: Game, orders: Orders, count: Int) -> Bool {
+  played = after.weeks_worked - before.weeks_worked
+  1 <= played <= count
+    and after.purse == before.purse - played * before.owed()
+    and after_weeks(before, orders, played) is some(expected)
+    and identical(after, expected)
+    and (played > 1 or keeps_rules(before.west, after.west, orders.west))
+    and (played > 1 or keeps_rules(before.east, after.east, orders.east))
+}
+
+pub spec fn is_news_between(before: Game, after: Game, orders: Orders, weeks: [News]) -> Bool {
+  weeks.size == after.weeks_worked - before.weeks_worked and every at, news in weeks {
+    after_weeks(before, orders, at) is some(game)
+      and game.goes_on()
+      and single_week(game, orders) is some((_, expected))
+      and news == expected
+  }
+}
+
+// No week follows the end of every hire. A fault can burst only in the first, whose report the
+// player has seen.
+spec fn stops_in_time(weeks: [News]) -> Bool {
+  every at in 1..weeks.size {
+    not (weeks[at - 1].hires_ended or weeks[at].west.has(:burst) or weeks[at].east.has(:burst))
+  }
+}
+
+// It's none if one of those weeks is refused, or comes after the game has ended.
+spec fn after_weeks(start: Game, orders: Orders, weeks: Int) -> Game? {
+  if weeks <= 0 { return start }
+  before = try after_weeks(start, orders, weeks - 1)
+  if not before.goes_on() { return none }
+  (after, _) = try single_week(before, orders)
+  after
+}
+
+// For the claims, which can't call a function that edits. It's none if the orders are refused.
+fn single_week(before: Game, orders: Orders) -> (Game, News)? {
+  proved require before.goes_on()
+
+  var game = copy before
+  news = game.play_week(orders) catch _ { return none }
+  (game, news)
 }

@@ -2,11 +2,10 @@
 import ./charts
 import ./command
 import ./game { Game, Orders }
-import ./heading { keeps_rules }
 import ./machines { Machine }
 import ./mountain { Side }
 import ./report
-import ./runs { Count }
+import ./runs { Count, follows_run, is_news_between }
 import ./story
 import ./wording { announces_breakthrough }
 
@@ -26,29 +25,30 @@ pub fn answer(edit game: Game, line: Str) -> Reply {
   claim announces_breakthrough(result.lines) == game.is_through()
   claim result.is_last == (not game.goes_on() or command.parse(line) returns :quit)
 
-  // Each new week opens with its report.
+  // Orders are never asked for without that week's report.
   claim if game.goes_on() and game.weeks_worked != old game.weeks_worked {
     ends_with(result.lines, report.weekly(game))
   }
 
-  // A week passes exactly when the line gives a legal pair of orders.
-  claim game.weeks_worked
-    == old game.weeks_worked
-      + if command.parse(line) returns :work(orders, _) and (old game).allows(orders) {
-        1
-      } else {
-        0
-      }
+  // Time passes exactly when the line gives a legal pair of orders.
+  claim (game.weeks_worked != old game.weeks_worked)
+    == (command.parse(line) returns :work(orders, _) and (old game).allows(orders))
 
-  // Only a week takes from the purse, and it takes the rent of what was on hire.
+  // The reply then begins with all the news of the run.
+  claim if command.parse(line) returns :work(orders, _) and (old game).allows(orders) {
+    any runs.play(_, _, _) returned run {
+      is_news_between(old game, game, orders, run.weeks)
+        and begins_with(result.lines, story.run_news(run))
+    }
+  }
+
+  // Only a week takes from the purse, and each takes the rent of what was on hire.
   claim game.purse
-    == old game.purse
-      - if game.weeks_worked == old game.weeks_worked { 0 } else { (old game).owed() }
+    == old game.purse - (game.weeks_worked - old game.weeks_worked) * (old game).owed()
 
   // Each crew gets its own order, and no other line does any work.
-  claim if command.parse(line) returns :work(orders, _) and (old game).allows(orders) {
-    keeps_rules(old game.west, game.west, orders.west)
-      and keeps_rules(old game.east, game.east, orders.east)
+  claim if command.parse(line) returns :work(orders, count) and (old game).allows(orders) {
+    follows_run(old game, game, orders, count)
   } else if command.parse(line) returns :steer(side, north) {
     game.is_steered(old game, side, north)
   } else if command.parse(line) returns :hire(side, machine) {
@@ -72,6 +72,10 @@ pub fn answer(edit game: Game, line: Str) -> Reply {
     :help => Reply { lines: help_lines }
     :quit => Reply { lines: ["You leave the mountain to someone else."], is_last: true }
   }
+}
+
+spec fn begins_with(lines: [Text], first: [Text]) -> Bool {
+  first.size <= lines.size and lines[..first.size] == first
 }
 
 spec fn ends_with(lines: [Text], last: [Text]) -> Bool {

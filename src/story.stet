@@ -37,13 +37,22 @@ fn suspicion(stretch: Stretch) -> Text {
 pub fn refusal(refused: Refused) -> Text { "{refused.side.title}: {refused.reason.message}" }
 
 pub fn run_news(run: Run) -> List<Text> {
+  claim not announces_breakthrough(result)
+  claim without_dates(result) == run.weeks.flat_map(week => news(week))
+
   var lines = List<Text>()
   for at, week in run.weeks {
+    invariant without_dates(lines) == run.weeks[..at].flat_map(done => news(done))
+
     if run.count > 1 { lines.push("-- Week {run.first_week + at} --") }
     lines.append(news(week))
   }
 
   lines
+}
+
+spec fn without_dates(lines: [Text]) -> [Text] {
+  lines.filter(line => not line.starts_with("-- Week "))
 }
 
 // It's empty if the run did all its weeks.
@@ -55,6 +64,7 @@ pub fn early_stop(run: Run) -> List<Text> {
 
 pub fn news(news: News) -> List<Text> {
   claim not announces_breakthrough(result)
+  claim without_dates(result) == result
   claim result.size == news.west.size + news.east.size + if news.hires_ended { 1 } else { 0 }
   claim every at, event in news.west { gives_figures(result[at], "West: ", event) }
   claim every at, event in news.east { gives_figures(result[news.west.size + at], "East: ", event) }
