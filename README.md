@@ -32,9 +32,10 @@ Each crew can also hire drills for hard rock, an engine for a long haul and pump
 When the game ends, a chart shows where the passages really ran.
 
 ## What's proved
-These hold with any machines. Each line ends with where its proof stops.
+These hold with any machines. Where a proof stops short, its line ends by saying so.
 
-- **Orders.** A pair of orders takes a week exactly when both are legal, and otherwise changes nothing. Nor does a question or a mistake. A crew behind a fall can always line, and a flooded one can always pump. Any order that a refusal advises is legal. Reading the typed words is only tested.
+- **Orders.** A pair of orders with no count takes a week exactly when both are legal, and otherwise changes nothing. Nor does a question or a mistake. A crew behind a fall can always line, and a flooded one can always pump. Any order that a refusal advises is legal. Reading the typed words is only tested.
+- **Runs.** A run begins exactly when its orders are legal, and otherwise changes nothing. It leaves the game and the purse exactly as its weeks would one at a time, and its reply gives all their news, in order. It plays no more weeks than its count, and none after the game has ended or every hire has. It stops short only for one of those two, a refusal, or the geologist's warning to a crew that's ordered to dig. Reading the count, the week numbers, the refusal and "Stopped" lines, and that a false alarm stops a run too, are only tested.
 - **Digging.** No order moves tunnel that's already dug, and only digging adds to it. A week's digging makes 16 to 60 m, unless a breakthrough, a burst or the far side of the mountain cuts it short. Each metre takes the time that its rock's pace gives, and a crew uses its whole week, or two thirds if it's wading, unless one of those stops it or it reports a full siding. That the siding really is full then is only tested.
 - **The purse.** It starts at £2,000, is never overdrawn, and can pay for the coming week while the game goes on. Each week takes exactly the rent of every hired machine, and no other line takes anything. Each report gives the true purse and rent, and the fee is docked exactly what left the purse. Printing the ending's account is only tested.
 - **Hiring.** A hire is accepted exactly when the crew lacks that machine and the purse can pay the whole rent with it. A return is accepted exactly when the machine is on its way, or is delivered and the rails are clear. Either changes that one machine alone, and a refusal changes nothing. A crew's machines are delivered exactly when its turn ends with its rails clear and the passages still apart. Every hire ends exactly when the game goes on and the purse can't pay for another week. Which refusal is given, and what the news and the report say of the machines, are only tested, against a slow ledger.
@@ -45,9 +46,9 @@ These hold with any machines. Each line ends with where its proof stops.
 - **Rubble.** A crew that starts a week behind a roof fall or a flood digs nothing and hauls nothing. A fall begins exactly when the news tells of one or of a burst, and ends only with three weeks of lining. Every metre's rubble is either outside or among the 30 loads at most in the siding, and no week hauls more than the wagons can take. That they take all they can is only tested.
 - **Water.** None stands at the face that's dug uphill from the low portal. Each metre dug leaks as its rock does, and until a breakthrough the other face keeps all that leaks or bursts in, less what the pumps lift. Each rock's rate, and that lining seals it, are only tested.
 - **Faults.** A fault bursts only if neither crew has dug or probed any metre of it, counting West's work that week for East, and rock that's been probed stays probed. How far a probe reaches, and that an unknown fault does burst, are only tested.
-- **Warnings.** Every week opens with a report, which warns a crew exactly when there's unknown suspect rock in the 60 m ahead of it. No fault bursts on a crew without that warning. The warning of a roof fall is only tested.
+- **Warnings.** Every week opens with a report, apart from a run's later weeks, and no fault bursts in those. A report warns a crew exactly when there's unknown suspect rock in the 60 m ahead of it. No fault bursts on a crew without that warning. The warning of a roof fall is only tested, and a run may leave it out.
 - **Hammers.** A report gives hammers exactly when the faces are within 120 m of each other, or once they've passed, when either is within 120 m of the passage beside it. It then says that the crews have passed exactly when they have, and names a side exactly when the other passage is well off to it. That side is the true one for each crew. The loudness is only tested, as is what the ending says about passing.
-- **Side probes.** A probe finds the other passage exactly when the faces are level or past, and its line of news gives the true side and distance, cut to a tenth of a metre. That the week's news goes into the reply is only tested.
+- **Side probes.** A probe finds the other passage exactly when the faces are level or past, and its line of news gives the true side and distance, cut to a tenth of a metre.
 - **Secrets.** Two games get the same report if they differ only in their real offsets, their luck and their unknown rock, so long as the hammers sound the same. NOTES.md lists what isn't secret. That the week's news and the other replies keep these secrets is only tested, against twin games.
 
 The rock that a probe shows, the charts' drawing, when a roof falls and what gets lined are only tested. So is the balance: a careful test player wins at least 38 of the first 40 mountains. One that skips surveying or timely lining loses most of them, and one that never probes loses at least 16. One that hires machines as it needs them earns over £1,000 more a mountain.
