@@ -367,7 +367,7 @@ fn Heading.dig(
 
     // A week has 5,760 to 8,640 minutes, and a metre takes 144 to 360 of them.
     invariant 5760 - 360 * (@depth() - start) <= minutes <= 8640 - 144 * (@depth() - start)
-    invariant 0 <= @depth() - start <= 60
+    invariant 0 <= @depth() - start <= 60  // As far as the geologist's warning looks.
     invariant minutes == week - minutes_to_reach(@depth(), old self, mountain)
     invariant wagons + @hauled == spare_wagons + old @hauled
 

@@ -72,7 +72,11 @@ fn crew(game: Game, side: Side) -> List<Text> {
 
   // Only the first line names the crew, so the warning can only be its second detail.
   prove every at in 1..lines.size { not lines[at].starts_with(side.title) }
+
+  // That detail is the line that `warns_of_fault` reads.
   prove warns_of_fault(lines, side) == (details.get(1) == fault_warning)
+
+  // And `conditions` says when it's the warning.
   prove (details.get(1) == fault_warning) == game.nears_suspect_rock(side)
   lines
 }

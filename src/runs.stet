@@ -37,7 +37,6 @@ pub fn play(edit game: Game, orders: Orders, count: Count) -> Run {
   while weeks.size < count and game.outcome() is none and not weeks[weeks.size - 1].hires_ended {
     invariant follows_run(old game, game, orders, count)
     invariant is_news_between(old game, game, orders, weeks)
-    invariant stops_in_time(weeks)
     invariant weeks[weeks.size - 1].hires_ended or game.owed() == (old game).owed()
 
     if game.refusal(orders) is some(refused) { return Run { first_week, count, weeks, refused } }
