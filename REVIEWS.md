@@ -18,3 +18,16 @@ These follow NOTES.md, so they aren't bugs, but they can hurt a player. Commas s
 3. **A run stops at the geologist's warning, which the ticket doesn't ask for.** On mountain 78, `d 6` ends with "Stopped after 4 of 6 weeks.", and only the report shows why. A second `d 6` plays one week, and so it goes on while the warning stands. This keeps rule 8. Is it wanted?
 
 Crews that pass out of earshot aren't told so. I saw that only when they were steered far off the line on purpose.
+
+## 2027-01-08, a second look (b582404)
+No bug found.
+
+### What I tried
+- 8,000 games through the built program, by careful, careless, hiring and wildly steering players. I checked every report's chart against the news and the probes, each probe's 250 m, the extent of the passages in the last chart, the sum of the fee, and every "It's safe for N weeks".
+- The same games on older builds. All printed what they did before runs (b9f9bc5). The 6,000 with no hires also printed what they did before machines (414fa58), apart from the lines on the purse and hiring.
+- 30,656 lines of one to three words with no count, many of them odd, against the build before runs. Only `help` and `?` are answered differently.
+- The balance, well past the 40 mountains that the tests use. A careful player won 1,961 of 2,000, and one that never probes won 1,213 of 2,000. The careful player loses 53 of the first 3,000 mountains, and each of those can be won with other surveys, steers or drills.
+- A real terminal: Ctrl-D on an empty line and in mid-line, Ctrl-C, stopping and resuming, the resize signal, an arrow key, backspace, and lines pasted past the end of the game.
+
+### For the owner to decide
+1. **A roof can fall within "It's safe for 3 weeks."** On mountain 37, type `d, d, pr d, d pr, l d`. East's report for week 6 says "Roof: 45 m is weak and unlined. It's safe for 3 weeks." Then `r d 3` prints "East: THE ROOF HAS FALLEN" in week 8, the third of them. The figure covers only the ground that's already open, and East digs into a probed fault in week 6, which stands for just 2 weeks. Single weeks correct the figure, but a run leaves those reports out, as NOTES.md allows. So unlike question 2 above, this catches a player who minds the roof, as `help` says to, and picks the count from the report. Trying that run at each such report in a careful player's first 25 weeks, the roof fell in 138 of 5,209 tries, on 135 of 2,000 mountains. Should a run stop at "IT MAY FALL THIS WEEK", or the report say that new digging can shorten the time?
