@@ -683,3 +683,49 @@ test "help explains the count" {
   var game = Game(12)
   expect type_lines(edit game, "help").any(line => line.starts_with("Add a count of 1 to 99"))
 }
+
+// On mountain 299, these leave 146 m to dig in week 30 of 34, just out of earshot.
+const first_29_weeks =
+  "d 4, d l, d pr, pr d, l d, d 3, l, d, s d, d, pr d, l, d s, d 7, pr d, s, d l, d"
+
+test "a run stops at each report of hammers, so the crews can steer by them" {
+  var game = Game(299)
+  faint = type_lines(edit game, "{first_29_weeks}, d 9")
+  expect faint.has("== Week 31 of 34 ==")
+  expect before_report(faint, game) == [
+    "-- Week 30 --",
+    "West: Dug about 24 m.",
+    "East: Dug about 40 m.",
+    "Stopped after 1 of 9 weeks.",
+  ]
+  expect faint.has("HAMMERS, faint. West hears them to the south, East to the north.")
+
+  loud = type_lines(edit game, "steer west 1.5 south, steer east 1.5 north, d 9")
+  expect loud[0] == "-- Week 31 --"
+  expect before_report(loud, game).last() == "Stopped after 1 of 9 weeks."
+  expect loud.has("HAMMERS, loud. Straight ahead, as near as the ear can tell.")
+
+  ending = type_lines(edit game, "d 9")
+  expect ending.has("== BREAKTHROUGH in week 32 of 34 ==")
+  expect ending.has("  Your fee, in pounds       8,800")
+  expect not ending.any(line => line.contains("Stopped"))
+}
+
+test "hammers don't stop a run in which neither crew digs" {
+  var game = Game(299)
+  printed = type_lines(edit game, "{first_29_weeks}, d, s 2")
+  for side in Side.all {
+    expect news_of(printed, side).count(news => news.starts_with("Surveyed.")) == 2
+  }
+
+  expect printed.has("== Week 33 of 34 ==") and not printed.any(line => line.contains("Stopped"))
+}
+
+test "hammers stop a run in which either crew digs" {
+  (orders, dug) = each(("r d", "East: Dug about 30 m."), ("d r", "West: Dug about 24 m."))
+  var game = Game(299)
+  printed = type_lines(edit game, "{first_29_weeks}, d, {orders} 2")
+  expect printed.has(dug) and printed.has("== Week 32 of 34 ==")
+  expect before_report(printed, game).last() == "Stopped after 1 of 2 weeks."
+  expect printed.any(line => line.starts_with("HAMMERS, clear."))
+}
