@@ -4,6 +4,7 @@ import ./heading {
   Event, Heading, Order, Refusal, is_open, keeps_rules, minutes_a_week, takes_delivery,
   works_a_week,
 }
+import ./hearing { listen }
 import ./machines { Machine, Status }
 import ./meeting { Joint, find_joint, touch }
 import ./mountain { Known, Mountain, Side, length }
@@ -204,6 +205,11 @@ spec fn reached(west: Heading, east: Heading) -> Known {
 // One of the 60 metres ahead of this face is suspect, and neither crew has dug or probed it.
 pub spec fn Game.nears_suspect_rock(self, side: Side) -> Bool {
   @mountain.is_suspect_ahead(side, @heading(side).depth(), reached(@west, @east))
+}
+
+// The report tells of them exactly then, as `report.weekly` claims.
+pub spec fn Game.hears_hammers(self) -> Bool {
+  listen(@west.passage.course, @east.passage.course) is not none
 }
 
 // One crew has the aim that was asked for, and nothing else about the crews has changed.

@@ -20,6 +20,7 @@ pub fn play(edit game: Game, orders: Orders, count: Count) -> Run {
   claim if succeeds { follows_run(old game, game, orders, count) }
   claim if succeeds { is_news_between(old game, game, orders, result.weeks) }
   claim if succeeds { stops_in_time(result.weeks) }
+  claim if succeeds { heeds_hammers(old game, orders, result.weeks.size) }
   claim if succeeds {
     result.first_week == old game.weeks_worked + 1 and result.count == count
   }
@@ -82,6 +83,18 @@ spec fn stops_in_time(weeks: [News]) -> Bool {
     not (weeks[at - 1].hires_ended or weeks[at].west.has(:burst) or weeks[at].east.has(:burst))
   }
 }
+
+// A passage grows within earshot of the other only in the first of these weeks, whose report the
+// player has seen.
+pub spec fn heeds_hammers(start: Game, orders: Orders, weeks: Int) -> Bool {
+  every at in 1..weeks {
+    after_weeks(start, orders, at) is some(before)
+      and after_weeks(start, orders, at + 1) is some(after)
+      and (not before.hears_hammers() or depths(after) == depths(before))
+  }
+}
+
+spec fn depths(game: Game) -> (Int, Int) { (game.west.depth(), game.east.depth()) }
 
 // It's none if one of those weeks is refused, or comes after the game has ended.
 spec fn after_weeks(start: Game, orders: Orders, weeks: Int) -> Game? {

@@ -5,7 +5,7 @@ import ./game { Game, Orders }
 import ./machines { Machine }
 import ./mountain { Side }
 import ./report
-import ./runs { Count, follows_run, is_news_between }
+import ./runs { Count, follows_run, heeds_hammers, is_news_between }
 import ./story
 import ./wording { announces_breakthrough }
 
@@ -40,6 +40,11 @@ pub fn answer(edit game: Game, line: Str) -> Reply {
       is_news_between(old game, game, orders, run.weeks)
         and begins_with(result.lines, story.run_news(run))
     }
+  }
+
+  // No crew digs in a week whose report tells of hammers, unless that report was printed.
+  claim if command.parse(line) returns :work(orders, _) {
+    heeds_hammers(old game, orders, game.weeks_worked - old game.weeks_worked)
   }
 
   // Only a week takes from the purse, and each takes the rent of what was on hire.

@@ -9,11 +9,12 @@ import ./session { Reply }
 // Where a week's news gives way to the report or the ending.
 fn news_size(reply: Reply) -> Int { reply.lines.find("") else panic("no report or ending") }
 
-fn warns_a_digger(report: [Text], orders: Orders) -> Bool {
+fn gives_pause(report: [Text], orders: Orders) -> Bool {
   text = report.join("\n")
   (west, some(east)) = text.cut_text("\nEast  ") else panic("no report")
-  (orders.west == :dig and west.contains("geologist"))
-    or (orders.east == :dig and east.contains("geologist"))
+  [(west, orders.west), (east, orders.east)].any(((crew, order)) => {
+    order == :dig and (crew.contains("geologist") or text.contains("HAMMERS"))
+  })
 }
 
 fn type_week_by_week(edit game: Game, orders: Orders, count: Int) -> Reply {
@@ -27,7 +28,7 @@ fn type_week_by_week(edit game: Game, orders: Orders, count: Int) -> Reply {
       break
     }
 
-    if played > 0 and warns_a_digger(report, orders) { break }
+    if played > 0 and gives_pause(report, orders) { break }
 
     game = next
     played += 1
