@@ -1,8 +1,7 @@
 # Notes
 
 ## Open questions
-- Should a run stop at the geologist's warning? The ticket for runs doesn't list that stop, but it leaves out the reports, so `d 6` on mountain 78 would meet a burst with no warning, against rule 8. Here rule 8 wins: a run stops before any later week whose report warns a crew that's ordered to dig. That includes false alarms, since stopping only for real faults would give them away, against rule 11. It also includes a stretch whose fault is already tamed, as the warning does.
-- Should a run also stop at "IT MAY FALL THIS WEEK", or at the hammers? Here it doesn't, since neither the ticket nor a rule that must hold asks for it. So in a run a roof can fall, or the crews can pass, with no warning shown.
+None.
 
 ## Rules that must always hold
 1. A survey never moves tunnel that I've already dug, and never leaves me knowing less.
@@ -21,6 +20,8 @@
 14. Rules 1 to 11 hold with any machines. If I hire nothing, the game plays and pays as it did before there were machines.
 15. A run leaves my game and my purse exactly as if I had typed its orders once for each week that it played, and I see all the news of those weeks.
 16. A run never plays more weeks than I asked for, or any after the game has ended.
+17. A run stops short only for a reason that its reply shows me.
+18. No crew digs in a week whose report tells of hammers unless I was shown that report.
 
 ## Other rules
 The game's `help` (src/help.txt) gives the numbers for each order and each machine.
@@ -41,7 +42,9 @@ The game's `help` (src/help.txt) gives the numbers for each order and each machi
 - A run prints each week's news under a line such as "-- Week 4 --", and then one report or the ending. If its first week is refused, the reply is the usual refusal alone.
 - A run that stops early follows its news with the refusal's first line, if there is one, then "Stopped after 1 of 3 weeks." and the report. There's no "Stopped" line if it did all its weeks or the game ended.
 - A run that stops because every hire has ended doesn't try the next week, so it gives no refusal. If the next week is both refused and warned of, the refusal is given.
-- A run's first week is played even under the geologist's warning, which the player has seen. A stop for a later warning has no line of its own, since the report gives it.
+- A run stops before any later week whose report has the geologist's warning for a crew that's ordered to dig. That includes a false alarm, and a stretch whose fault is already tamed.
+- A run stops before any later week whose report has a HAMMERS line, if either crew is ordered to dig.
+- A run's first week is played under any warning, since the player has seen that report. A stop for a later warning has no line of its own, since the report gives it. Rising water doesn't stop a run until an order is refused.
 - A roof fall or a flood stops the wagons, and with them digging, probing and surveying. Lining and pumping can go on.
 - The wagons take less as a passage grows, and less again if they climb to the portal. Once they're full, a crew digs on until 30 loads wait in the siding.
 - The tunnel falls steadily from one portal to the other, so only the crew from the high portal ever has to pump.

@@ -25,7 +25,10 @@ On mountain 7, `dig` and then `dig survey` give:
     Purse: £2,000. Rent: £0 a week.
     Orders for west and east?
 
-Add a count of 1 to 99, as in `dig survey 3` or `d 3`, to repeat the orders for up to that many weeks. You get each week's news and then one report. The run stops early if a crew can't carry out its order, if every hire ends, or if the geologist has a warning for a crew that's about to dig again. It doesn't stop for a weak roof or for hammers.
+Add a count of 1 to 99, as in `dig survey 3` or `d 3`, to repeat the orders for up to that many weeks. You get each week's news and then one report. The run stops early if a crew can't carry out its order, or if every hire ends. It also stops before any week but its first, to show you a report in which:
+
+- the geologist has a warning for a crew that's ordered to dig
+- hammers are heard, and either crew is ordered to dig
 
 Each crew can also hire drills for hard rock, an engine for a long haul and pumps for a wet face, as in `hire west drills` and `return west drills`. A machine takes at least a week to arrive, and its rent comes from a purse of £2,000 and off your fee.
 
@@ -40,7 +43,7 @@ These hold with any machines. Two gaps apply to them all:
 Any other gap is named at the end of its rule.
 
 - **Orders.** A pair of orders with no count takes a week exactly when both are legal. Refused orders, questions and mistakes change nothing. A crew behind a fall can always line, and a flooded one can always pump. Each reason for refusing an order advises only orders that are legal.
-- **Runs.** A run begins exactly when its orders are legal, and otherwise changes nothing. It leaves the game and the purse exactly as its weeks would one at a time, and its reply gives all their news, in order. It plays no more weeks than its count, and none after the game has ended or every hire has. It stops short only for one of those two, a refusal, or the geologist's warning to a crew that's ordered to dig. It's only tested that the run is given the whole count that you typed, and that a false alarm stops it too. So are the week numbers and the "Stopped" line.
+- **Runs.** A run begins exactly when its orders are legal, and otherwise changes nothing. It leaves the game and the purse exactly as its weeks would one at a time, and its reply gives all their news, in order. It plays no more weeks than its count, and none after the game has ended or every hire has. It stops short only for one of those two, a refusal, or one of the warnings listed above, and it plays no later week under such a warning, even a false alarm. It's only tested that the run is given the whole count that you typed. So are the week numbers and the "Stopped" line.
 - **Digging.** No order moves tunnel that's already dug, and only digging adds to it. A week's digging makes 16 to 60 m, unless a breakthrough, a burst or the far side of the mountain cuts it short. Each metre takes the time that its rock's pace gives. A crew digs all week, or two thirds of it if it's wading, unless it's cut short in those ways or stops for a full siding. That the siding really is full then is only tested.
 - **The purse.** It starts at £2,000, is never overdrawn, and can pay for the coming week while the game goes on. Each week takes exactly the rent of every hired machine, and nothing else takes anything. Each report prints the true purse and rent, and the fee is docked exactly what left the purse.
 - **Hiring.** A hire is accepted exactly when the crew lacks that machine and the purse can pay a week's whole rent with it. A return is accepted exactly when the machine is on its way, or is delivered and the rails are clear. Either changes that one machine alone, and a refusal changes nothing. A crew's machines are delivered exactly when its week ends with its rails clear and the passages still apart. Every hire ends exactly when the game goes on and the purse can't pay for another week.
@@ -52,7 +55,7 @@ Any other gap is named at the end of its rule.
 - **Water.** None stands at the face that's dug uphill from the low portal. Each metre dug leaks as its rock does. Until a breakthrough, the downhill face keeps all that leaks or bursts in, less what's pumped out. Each rock's rate, and that lining seals it, are only tested.
 - **Faults.** A fault bursts only if neither crew has dug or probed any metre of it. West works first, so its work counts for East in the same week. Rock that's been probed stays probed. It's only tested that a probe covers the 250 m ahead, and that an unknown fault does burst.
 - **Warnings.** Every week opens with a report, apart from a run's later weeks, and no fault bursts in those. A report prints the geologist's warning exactly when there's unknown suspect rock in the 60 m ahead of that crew. No fault bursts on a crew without that warning. The warning of a roof fall is only tested, and a run may leave it out.
-- **Hammers.** A report prints hammers exactly when the faces are within 120 m of each other, or once they've passed, when either is within 120 m of the passage beside it. It then says that the crews have passed exactly when they have, and names a side exactly when the other passage is well off to it. That side is the true one for each crew. A run leaves out the hammers of every report that it skips. The loudness is only tested.
+- **Hammers.** A report prints hammers exactly when the faces are within 120 m of each other, or once they've passed, when either is within 120 m of the passage beside it. It then says that the crews have passed exactly when they have, and names a side exactly when the other passage is well off to it. That side is the true one for each crew. No crew digs in a week whose report has hammers unless that report was printed. The loudness is only tested.
 - **Side probes.** A probe finds the other passage exactly when the faces are level or past. Its line of news prints the true side and the distance between the centres, cut to a tenth of a metre.
 - **Secrets.** Apart from the hammers, a report is made only from what the crews already know or believe. It doesn't depend on how far off the line they really are, on their luck to come or on unknown rock. NOTES.md lists what isn't secret. It's only tested that a week's work lets no secret into what the crews believe, and that the news and the other replies give none away.
 

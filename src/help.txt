@@ -17,8 +17,10 @@ Each takes a week:
   rest    Do nothing. The wagons clear the siding under any order.
 Add a count of 1 to 99 ("dig survey 3", or "d 3") to repeat the orders for up to
 that many weeks. You get each week's news, but only the last report, so mind the
-roof and the hammers. The run stops early if an order is refused, if every hire
-ends, or if the geologist has a warning for a crew that's about to dig again.
+roof. The run stops early if an order is refused or every hire ends. It also
+stops before any week but its first, to show you a report in which:
+  - the geologist has a warning for a crew that's ordered to dig
+  - hammers are heard, and either crew is ordered to dig
 These take no time:
   steer west 2.5 north
           Aim 2.5 m north of where that face is thought to be. A passage can

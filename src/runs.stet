@@ -1,6 +1,7 @@
 // A run: one pair of orders, carried out week after week.
 import ./game { Game, News, Orders, Refused }
 import ./heading { Order, keeps_rules }
+import ./hearing { listen }
 import ./mountain { Side }
 
 pub type Count = Int where 1 <= it <= 99
@@ -29,9 +30,11 @@ pub fn play(edit game: Game, orders: Orders, count: Count) -> Run {
   claim if succeeds and result.weeks.size < count and game.goes_on() {
     not game.allows(orders)
       or result.weeks[result.weeks.size - 1].hires_ended
-      or (orders.west == :dig and game.nears_suspect_rock(:west))
-      or (orders.east == :dig and game.nears_suspect_rock(:east))
+      or calls_for_stop(game, orders)
   }
+
+  // And it never goes on past a warning, even one that would have come to nothing.
+  claim if succeeds { heeds_warnings(old game, orders, result.weeks.size) }
 
   first_week = game.weeks_worked + 1
   var weeks: List<News> = [game.play_week(orders)]
@@ -42,8 +45,7 @@ pub fn play(edit game: Game, orders: Orders, count: Count) -> Run {
 
     if game.refusal(orders) is some(refused) { return Run { first_week, count, weeks, refused } }
 
-    // No fault may burst without a warning, so the player has to see this week's report.
-    if risks_burst(game, :west, orders.west) or risks_burst(game, :east, orders.east) { break }
+    if is_warned(game, :west, orders.west) or is_warned(game, :east, orders.east) { break }
 
     weeks.push(game.play_week(orders))
   }
@@ -51,9 +53,25 @@ pub fn play(edit game: Game, orders: Orders, count: Count) -> Run {
   Run { first_week, count, weeks }
 }
 
-// It goes by the warning and not by the real rock, or a stop would give a fault away.
-fn risks_burst(game: Game, side: Side, order: Order) -> Bool {
-  order == :dig and game.mountain.calls_for_warning(side, game.heading(side).depth(), game.known())
+// Whether the player has to see this week's report before the crew carries out its order. It goes
+// by what the report says and not by what would happen, or a stop would give a secret away.
+fn is_warned(game: Game, side: Side, order: Order) -> Bool {
+  if order != :dig { return false }
+  game.mountain.calls_for_warning(side, game.heading(side).depth(), game.known())
+    or listen(game.west.passage.course, game.east.passage.course) is not none
+}
+
+// The report has a warning that bears on these orders. `report.weekly` claims that it prints each.
+spec fn calls_for_stop(game: Game, orders: Orders) -> Bool {
+  (orders.west == :dig and game.nears_suspect_rock(:west))
+    or (orders.east == :dig and game.nears_suspect_rock(:east))
+    or ((orders.west == :dig or orders.east == :dig) and game.hears_hammers())
+}
+
+spec fn heeds_warnings(start: Game, orders: Orders, weeks: Int) -> Bool {
+  every at in 1..weeks {
+    after_weeks(start, orders, at) is some(game) and not calls_for_stop(game, orders)
+  }
 }
 
 // From 1 to `count` weeks have passed, just as if these orders had been given for each.
