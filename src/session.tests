@@ -729,3 +729,81 @@ test "hammers stop a run in which either crew digs" {
   expect before_report(printed, game).last() == "Stopped after 1 of 2 weeks."
   expect printed.any(line => line.starts_with("HAMMERS, clear."))
 }
+
+fn roof_of(printed: [Text], side: Side) -> Text? {
+  conditions_of(printed, side).first_where(line => line.starts_with("Roof: "))
+}
+
+test "a run stops to show that a roof may fall, and only the next run can bring it down" {
+  var game = Game(4), exact = Game(4)
+  stopped = "Stopped after 4 of 9 weeks."
+  warned = type_lines(edit game, "d r 9")
+  expect news_of(warned, :west).filter(news => not news.starts_with("Struck"))
+    == ["Dug about 60 m.", "Dug about 60 m.", "Dug about 60 m.", "Dug about 35 m."]
+  expect before_report(warned, game).last() == stopped and warned.has("== Week 5 of 33 ==")
+  expect roof_of(warned, :west) == "Roof: 198 m is weak and unlined. IT MAY FALL THIS WEEK."
+  expect type_lines(edit exact, "d r 4") == warned.filter(line => line != stopped)
+
+  fallen = type_lines(edit game, "d r 9")
+  expect before_report(fallen, game) == [
+    "-- Week 5 --",
+    "West: Dug about 24 m.",
+    "West: THE ROOF HAS FALLEN. The crew got out, but no wagon can get in.",
+    "East: Rested.",
+    "West: A roof fall blocks the rails. Order line to clear it.",
+    "Stopped after 1 of 9 weeks.",
+  ]
+  expect type_lines(edit exact, "d r 9") == fallen
+  expect type_lines(edit game, "l r")[0] == "West: Timbered part of the way through the fall."
+}
+
+test "a roof that may fall stops a resting crew's run, after any refusal" {
+  var game = Game(7), refused = Game(7)
+  printed = type_lines(edit game, "d, r 8")
+  for side in Side.all {
+    expect news_of(printed, side) == ["Rested.", "Rested.", "Rested."]
+  }
+
+  expect before_report(printed, game).last() == "Stopped after 3 of 8 weeks."
+  expect printed.has("== Week 5 of 35 ==")
+  expect roof_of(printed, :west) == "Roof: 60 m is weak and unlined. IT MAY FALL THIS WEEK."
+
+  last = type_lines(edit refused, "d, r 2, r l 8")
+  expect before_report(last, refused).last_items(2)
+    == ["East: There's no bad ground to line.", "Stopped after 1 of 8 weeks."]
+  expect last.has("== Week 5 of 35 ==") and roof_of(last, :west) == roof_of(printed, :west)
+}
+
+test "a roof that may fall doesn't stop the crew that's lining it" {
+  var game = Game(27), by_hand = Game(27)
+  printed = type_lines(edit game, "d r 4, r, l r 2")
+  expect before_report(printed, game) == [
+    "-- Week 6 --",
+    "West: Lined 150 m.",
+    "East: Rested.",
+    "-- Week 7 --",
+    "West: Lined 15 m.",
+    "East: Rested.",
+  ]
+  expect roof_of(type_lines(edit by_hand, "d r 4, r, l r"), :west)
+    == "Roof: 15 m is weak and unlined. IT MAY FALL THIS WEEK."
+}
+
+test "a roof that has already fallen doesn't stop a run" {
+  var game = Game(4)
+  printed = type_lines(edit game, "d r 4, d r, r 5")
+  expect game.west.walls.has_fallen() and news_of(printed, :west).size == 5
+}
+
+test "a run stops when weaker rock cuts short the weeks that a roof was safe for" {
+  var game = Game(37)
+  expect roof_of(type_lines(edit game, "d, d, pr d, d pr, l d"), :east)
+    == "Roof: 45 m is weak and unlined. It's safe for 3 weeks."
+
+  printed = type_lines(edit game, "r d 3")
+  expect news_of(printed, :east).filter(news => not news.starts_with("Struck"))
+    == ["Dug about 38 m.", "Dug about 42 m."]
+  expect before_report(printed, game).last() == "Stopped after 2 of 3 weeks."
+  expect printed.has("== Week 8 of 34 ==")
+  expect roof_of(printed, :east) == "Roof: 125 m is weak and unlined. IT MAY FALL THIS WEEK."
+}
