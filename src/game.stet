@@ -166,6 +166,15 @@ pub fn Game.play_week(edit self, orders: Orders) -> News {
   claim if succeeds and result.west.has(:burst) { orders.west == :dig }
   claim if succeeds and result.east.has(:burst) { orders.east == :dig }
 
+  // A roof falls only if it was overdue as the week began, which the report warns of too.
+  claim if succeeds and result.west.has(:roof_fell) {
+    orders.west != :line and (old @west.walls).is_overdue()
+  }
+
+  claim if succeeds and result.east.has(:roof_fell) {
+    orders.east != :line and (old @east.walls).is_overdue()
+  }
+
   if @refusal(orders) is some(refused) { fail refused }
 
   @weeks_worked += 1

@@ -176,6 +176,7 @@ pub fn Heading.work(
   claim works_a_week(old self, self, order, result, mountain, other)
   claim takes_delivery(old self, self, other)
   claim @machines.owed() == (old @machines).owed()
+  claim if result.has(:roof_fell) { order != :line and (old @walls).is_overdue() }
   claim if result.has(:burst) { order == :dig }
   claim if result.has(:burst) { mountain.is_unknown_fault(@side, @depth() - 1, known) }
   claim if result.has(:burst) and mountain.suspects_every_fault() {
@@ -347,7 +348,8 @@ fn Heading.dig(
   claim shakes_sights(old self, self)
   claim opens_leaks(old self, self, mountain)
   claim blocks_rails(old self, self, :dig, result)
-  claim every event in result { event is not :found_passage(_) }
+  claim every event in result { event is not :found_passage(_) | :roof_fell }
+  claim if @walls.is_overdue() { (old @walls).is_overdue() }
   claim stops_at_first_touch(@passage.course, old @passage.course, other)
   claim if result.has(:burst) { mountain.is_unknown_fault(@side, @depth() - 1, known) }
   claim if result.has(:burst) and mountain.suspects_every_fault() {

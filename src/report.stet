@@ -26,6 +26,8 @@ pub fn weekly(game: Game) -> List<Text> {
   claim any line in result { states_money(line, game) }
   claim warns_of_fault(result, :west) == game.nears_suspect_rock(:west)
   claim warns_of_fault(result, :east) == game.nears_suspect_rock(:east)
+  claim warns_of_roof(result, :west) == game.west.walls.is_overdue()
+  claim warns_of_roof(result, :east) == game.east.walls.is_overdue()
   claim tells_of_hammers(result, listen(game.west.passage.course, game.east.passage.course))
 
   // No crew is sent the wrong way, or told that it has passed when it hasn't.
@@ -46,6 +48,7 @@ pub fn weekly(game: Game) -> List<Text> {
   lines.append(crew(game, :east))
   lines.push(gap(game))
   lines.push(money(game))
+  prove not hammers_say(lines, "") and not lines.has(passed_warning)
   if listen(game.west.passage.course, game.east.passage.course) is some(heard) {
     lines.append(hammers(heard))
   }
@@ -60,11 +63,32 @@ spec fn warns_of_fault(lines: [Text], side: Side) -> Bool {
   }
 }
 
+// The warning comes two or three lines below the crew's name.
+spec fn warns_of_roof(lines: [Text], side: Side) -> Bool {
+  any at in 0..lines.size {
+    lines[at].starts_with(side.title) and (warns_at(lines, at + 2) or warns_at(lines, at + 3))
+  }
+}
+
+spec fn warns_at(lines: [Text], at: Int) -> Bool {
+  0 <= at < lines.size and says_may_fall(lines[at], "      Roof: ")
+}
+
+spec fn says_may_fall(line: Str, start: Str) -> Bool {
+  opaque
+
+  claim if result { line.starts_with(start) }
+
+  line.starts_with(start) and line.ends_with("IT MAY FALL THIS WEEK.")
+}
+
 fn crew(game: Game, side: Side) -> List<Text> {
   claim result.size >= 2 and result[0].starts_with(side.title)
   claim bounds_face(result[0], game.heading(side))
   claim every at in 1..result.size { result[at].starts_with(" ") }
   claim warns_of_fault(result, side) == game.nears_suspect_rock(side)
+  claim not warns_at(result, 1)
+  claim (warns_at(result, 2) or warns_at(result, 3)) == game.heading(side).walls.is_overdue()
 
   heading = game.heading(side)
   details = conditions(heading, game.mountain, game.known())
@@ -98,6 +122,8 @@ fn conditions(heading: Heading, mountain: Mountain, known: Known) -> List<Text> 
   claim result.size > 0
   claim (result.get(1) == fault_warning)
     == mountain.is_suspect_ahead(heading.side, heading.depth(), known)
+  claim every at, line in result { not says_may_fall(line, "Roof: ") or 1 <= at <= 2 }
+  claim (any line in result { says_may_fall(line, "Roof: ") }) == heading.walls.is_overdue()
 
   var lines: List<Text> = [digging(heading, mountain)]
   if ground_ahead(heading, mountain, known) is some(warning) { lines.push(warning) }
@@ -147,6 +173,8 @@ fn ground_ahead(heading: Heading, mountain: Mountain, known: Known) -> Text? {
 }
 
 fn roof(walls: Walls) -> Text? {
+  claim (result is some(line) and says_may_fall(line, "Roof: ")) == walls.is_overdue()
+
   if walls.has_fallen() {
     return "BLOCKED by a fall, which needs {wording.weeks(walls.fall_weeks)} of lining."
   }
@@ -162,6 +190,8 @@ fn roof(walls: Walls) -> Text? {
 }
 
 fn seepage(heading: Heading) -> Text? {
+  claim if result is some(line) { line.starts_with("Water") }
+
   inflow = heading.walls.inflow()
   if inflow == 0 and heading.water == 0 { return none }
   if not heading.is_downhill {

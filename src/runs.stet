@@ -1,6 +1,6 @@
 // A run: one pair of orders, carried out week after week.
 import ./game { Game, News, Orders, Refused }
-import ./heading { Order, keeps_rules }
+import ./heading { Event, Order, keeps_rules }
 import ./hearing { listen }
 import ./mountain { Side }
 
@@ -94,13 +94,15 @@ pub spec fn is_news_between(before: Game, after: Game, orders: Orders, weeks: [N
   }
 }
 
-// No week follows the end of every hire. A fault can burst only in the first, whose report the
-// player has seen.
-spec fn stops_in_time(weeks: [News]) -> Bool {
+// No week follows the end of every hire. A fault can burst or a roof fall only in the first, whose
+// report the player has seen.
+pub spec fn stops_in_time(weeks: [News]) -> Bool {
   every at in 1..weeks.size {
-    not (weeks[at - 1].hires_ended or weeks[at].west.has(:burst) or weeks[at].east.has(:burst))
+    not (weeks[at - 1].hires_ended or caves_in(weeks[at].west) or caves_in(weeks[at].east))
   }
 }
+
+spec fn caves_in(events: [Event]) -> Bool { events.has(:burst) or events.has(:roof_fell) }
 
 // A passage grows within earshot of the other only in the first of these weeks, whose report the
 // player has seen.

@@ -5,7 +5,7 @@ import ./game { Game, Orders }
 import ./machines { Machine }
 import ./mountain { Side }
 import ./report
-import ./runs { Count, follows_run, heeds_hammers, is_news_between }
+import ./runs { Count, follows_run, heeds_hammers, is_news_between, stops_in_time }
 import ./story
 import ./wording { announces_breakthrough }
 
@@ -34,10 +34,11 @@ pub fn answer(edit game: Game, line: Str) -> Reply {
   claim (game.weeks_worked != old game.weeks_worked)
     == (command.parse(line) returns :work(orders, _) and (old game).allows(orders))
 
-  // The reply then begins with all the news of the run.
+  // The reply then begins with all the news of the run. Only its first week can have a cave-in.
   claim if command.parse(line) returns :work(orders, _) and (old game).allows(orders) {
     any runs.play(_, _, _) returned run {
       is_news_between(old game, game, orders, run.weeks)
+        and stops_in_time(run.weeks)
         and begins_with(result.lines, story.run_news(run))
     }
   }

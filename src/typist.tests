@@ -13,7 +13,8 @@ fn gives_pause(report: [Text], orders: Orders) -> Bool {
   text = report.join("\n")
   (west, some(east)) = text.cut_text("\nEast  ") else panic("no report")
   [(west, orders.west), (east, orders.east)].any(((crew, order)) => {
-    order == :dig and (crew.contains("geologist") or text.contains("HAMMERS"))
+    (order == :dig and (crew.contains("geologist") or text.contains("HAMMERS")))
+      or (order != :line and crew.contains("IT MAY FALL THIS WEEK"))
   })
 }
 

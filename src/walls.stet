@@ -15,6 +15,9 @@ pub type Walls {
 pub fn Walls.new() -> Walls { Walls {} }
 
 pub fn Walls.expose(edit self, rock: Rock) {
+  // No rock falls in the week that it's dug.
+  claim @is_overdue() == (old self).is_overdue()
+
   if rock.stands is not none or rock.leaks > 0 { @bare.push(BareMetre { rock }) }
 }
 
@@ -33,13 +36,29 @@ pub fn Walls.inflow(self) -> Int { @bare.sum(metre => metre.rock.leaks) }
 pub spec fn Walls.leaks(self) -> Int { @bare.sum(metre => metre.rock.leaks) }
 
 // How many more weeks the roof is sure to stand, or none if it always will.
-pub fn Walls.safe_weeks(self) -> Int? { @bare.filter_map(metre => metre.safe_weeks()).min() }
+pub fn Walls.safe_weeks(self) -> Int? {
+  claim if not @has_fallen() { (result == 0) == @is_overdue() }
+
+  @bare.filter_map(metre => metre.safe_weeks()).min()
+}
 
 fn BareMetre.safe_weeks(self) -> Int? { @rock.stands.map(weeks => max(weeks - @weeks_open, 0)) }
+
+// The roof is still up, and some weak rock has been bare for as long as it's sure to stand.
+pub spec fn Walls.is_overdue(self) -> Bool {
+  opaque
+
+  @fall_weeks == 0 and any metre in @bare {
+    metre.rock.stands is some(weeks) and metre.weeks_open >= weeks
+  }
+}
 
 // Lets a week go by, and returns whether the roof came down in it. It never does while a crew is
 // there to prop it.
 pub fn Walls.weather(edit self, edit rng: Rng, is_propped: Bool = false) -> Bool {
+  claim if result { not is_propped and (old self).is_overdue() }
+  claim @fall_weeks == if result { 3 } else { old @fall_weeks }
+
   falls = not is_propped and not @has_fallen() and @safe_weeks() == 0 and rng.below(2) == 0
   if falls { @fall() }
   for edit metre in @bare { metre.weeks_open += 1 }
