@@ -22,6 +22,7 @@ None.
 16. A run never plays more weeks than I asked for, or any after the game has ended.
 17. A run stops short only for a reason that its reply shows me.
 18. No crew digs in a week whose report tells of hammers unless I was shown that report.
+19. Apart from a fault's burst, no roof falls on a crew unless the last report that I was shown said that it may fall that week.
 
 ## Other rules
 The game's `help` (src/help.txt) gives the numbers for each order and each machine.
@@ -44,11 +45,12 @@ The game's `help` (src/help.txt) gives the numbers for each order and each machi
 - A run that stops because every hire has ended doesn't try the next week, so it gives no refusal. If the next week is both refused and warned of, the refusal is given.
 - A run stops before any later week whose report has the geologist's warning for a crew that's ordered to dig. That includes a false alarm, and a stretch whose fault is already tamed.
 - A run stops before any later week whose report has a HAMMERS line, if either crew is ordered to dig.
+- A run stops before any later week whose report says "IT MAY FALL THIS WEEK" of a crew that isn't ordered to line, even one that's resting. It stops whether or not the roof would have fallen.
 - A run's first week is played under any warning, since the player has seen that report. A stop for a later warning has no line of its own, since the report gives it. Rising water doesn't stop a run until an order is refused.
 - A roof fall or a flood stops the wagons, and with them digging, probing and surveying. Lining and pumping can go on.
 - The wagons take less as a passage grows, and less again if they climb to the portal. Once they're full, a crew digs on until 30 loads wait in the siding.
 - The tunnel falls steadily from one portal to the other, so only the crew from the high portal ever has to pump.
-- Overdue weak rock has an even chance of falling each week, unless the crew is lining. That week's report always warns first, but a run may leave that report out.
+- Overdue weak rock has an even chance of falling each week, unless the crew is lining.
 - Lining takes the ground that will fall soonest, and then the ground that's only wet.
 - A survey removes four fifths of the doubt gathered since the last one, and a quarter of the rest.
 - A crew's aim stays as it is until the next `steer`, even after a survey.

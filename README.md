@@ -29,6 +29,7 @@ Add a count of 1 to 99, as in `dig survey 3` or `d 3`, to repeat the orders for 
 
 - the geologist has a warning for a crew that's ordered to dig
 - hammers are heard, and either crew is ordered to dig
+- a roof may fall that week, on a crew that isn't ordered to line
 
 Each crew can also hire drills for hard rock, an engine for a long haul and pumps for a wet face, as in `hire west drills` and `return west drills`. A machine takes at least a week to arrive, and its rent comes from a purse of £2,000 and off your fee.
 
@@ -54,11 +55,11 @@ Any other gap is named at the end of its rule.
 - **Rubble.** A crew that starts a week behind a roof fall or a flood digs nothing and hauls nothing. Only a roof fall or a burst leaves a fall to clear, and that always takes three weeks of lining. Every metre's rubble is either outside or in the siding, which holds 30 loads at most. No week hauls more than the wagons can take. That they take all they can is only tested.
 - **Water.** None stands at the face that's dug uphill from the low portal. Each metre dug leaks as its rock does. Until a breakthrough, the downhill face keeps all that leaks or bursts in, less what's pumped out. Each rock's rate, and that lining seals it, are only tested.
 - **Faults.** A fault bursts only if neither crew has dug or probed any metre of it. West works first, so its work counts for East in the same week. Rock that's been probed stays probed. It's only tested that a probe covers the 250 m ahead, and that an unknown fault does burst.
-- **Warnings.** Every week opens with a report, apart from a run's later weeks, and no fault bursts in those. A report prints the geologist's warning exactly when there's unknown suspect rock in the 60 m ahead of that crew. No fault bursts on a crew without that warning. The warning of a roof fall is only tested, and a run may leave it out.
+- **Warnings.** Every week opens with a report, apart from a run's later weeks, and no fault bursts and no roof falls in those. A report prints the geologist's warning exactly when there's unknown suspect rock in the 60 m ahead of that crew. No fault bursts on a crew without that warning. A report says "IT MAY FALL THIS WEEK" of a crew exactly when its roof is still up and some of its weak rock has been bare for as long as it's sure to stand. Apart from a burst, no roof falls without that warning, or on a crew that's lining. Counting the weeks that rock has been bare is only tested.
 - **Hammers.** A report prints hammers exactly when the faces are within 120 m of each other, or once they've passed, when either is within 120 m of the passage beside it. It then says that the crews have passed exactly when they have, and names a side exactly when the other passage is well off to it. That side is the true one for each crew. No crew digs in a week whose report has hammers unless that report was printed. The loudness is only tested.
 - **Side probes.** A probe finds the other passage exactly when the faces are level or past. Its line of news prints the true side and the distance between the centres, cut to a tenth of a metre.
 - **Secrets.** Apart from the hammers, a report is made only from what the crews already know or believe. It doesn't depend on how far off the line they really are, on their luck to come or on unknown rock. NOTES.md lists what isn't secret. It's only tested that a week's work lets no secret into what the crews believe, and that the news and the other replies give none away.
 
-The rock that a probe shows, the charts' drawing, when a roof falls and what gets lined are only tested. So is the balance: a careful test player wins at least 38 of the first 40 mountains. One that skips surveying or timely lining loses most of them, and one that never probes loses at least 16. One that hires machines as it needs them earns over £1,000 more a mountain.
+The rock that a probe shows, the charts' drawing, the chance that an overdue roof falls and what gets lined are only tested. So is the balance: a careful test player wins at least 38 of the first 40 mountains. One that skips surveying or timely lining loses most of them, and one that never probes loses at least 16. One that hires machines as it needs them earns over £1,000 more a mountain.
 
 The proofs are about calls that return. Overflow and indexes are checked at run time wherever they aren't proved safe.

@@ -16,11 +16,12 @@ Each takes a week:
           Try two or three for each crew, the last with 300 m left to dig.
   rest    Do nothing. The wagons clear the siding under any order.
 Add a count of 1 to 99 ("dig survey 3", or "d 3") to repeat the orders for up to
-that many weeks. You get each week's news, but only the last report, so mind the
-roof. The run stops early if an order is refused or every hire ends. It also
-stops before any week but its first, to show you a report in which:
+that many weeks. You get each week's news, but only the last report. The run
+stops early if an order is refused or every hire ends. It also stops before any
+week but its first, to show you a report in which:
   - the geologist has a warning for a crew that's ordered to dig
   - hammers are heard, and either crew is ordered to dig
+  - a roof may fall that week, on a crew that isn't ordered to line
 These take no time:
   steer west 2.5 north
           Aim 2.5 m north of where that face is thought to be. A passage can

@@ -56,8 +56,10 @@ pub fn play(edit game: Game, orders: Orders, count: Count) -> Run {
 // Whether the player has to see this week's report before the crew carries out its order. It goes
 // by what the report says and not by what would happen, or a stop would give a secret away.
 fn is_warned(game: Game, side: Side, order: Order) -> Bool {
+  heading = game.heading(side)
+  if order != :line and heading.walls.may_fall() { return true }
   if order != :dig { return false }
-  game.mountain.calls_for_warning(side, game.heading(side).depth(), game.known())
+  game.mountain.calls_for_warning(side, heading.depth(), game.known())
     or listen(game.west.passage.course, game.east.passage.course) is not none
 }
 
@@ -66,6 +68,8 @@ spec fn calls_for_stop(game: Game, orders: Orders) -> Bool {
   (orders.west == :dig and game.nears_suspect_rock(:west))
     or (orders.east == :dig and game.nears_suspect_rock(:east))
     or ((orders.west == :dig or orders.east == :dig) and game.hears_hammers())
+    or (orders.west != :line and game.west.walls.is_overdue())
+    or (orders.east != :line and game.east.walls.is_overdue())
 }
 
 spec fn heeds_warnings(start: Game, orders: Orders, weeks: Int) -> Bool {

@@ -44,6 +44,8 @@ pub fn Walls.safe_weeks(self) -> Int? {
 
 fn BareMetre.safe_weeks(self) -> Int? { @rock.stands.map(weeks => max(weeks - @weeks_open, 0)) }
 
+pub fn Walls.may_fall(self) -> Bool { not @has_fallen() and @safe_weeks() == 0 }
+
 // The roof is still up, and some weak rock has been bare for as long as it's sure to stand.
 pub spec fn Walls.is_overdue(self) -> Bool {
   opaque
@@ -59,7 +61,7 @@ pub fn Walls.weather(edit self, edit rng: Rng, is_propped: Bool = false) -> Bool
   claim if result { not is_propped and (old self).is_overdue() }
   claim @fall_weeks == if result { 3 } else { old @fall_weeks }
 
-  falls = not is_propped and not @has_fallen() and @safe_weeks() == 0 and rng.below(2) == 0
+  falls = not is_propped and @may_fall() and rng.below(2) == 0
   if falls { @fall() }
   for edit metre in @bare { metre.weeks_open += 1 }
   falls
