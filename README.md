@@ -25,6 +25,8 @@ On mountain 7, `dig` and then `dig survey` give:
     Purse: £2,000. Rent: £0 a week.
     Orders for west and east?
 
+The figure in "It's safe for 2 weeks." covers only ground that's already open, and digging into weaker rock can shorten it.
+
 Add a count of 1 to 99, as in `dig survey 3` or `d 3`, to repeat the orders for up to that many weeks. You get each week's news and then one report. The run stops early if a crew can't carry out its order, or if every hire ends. It also stops before any week but its first, to show you a report in which:
 
 - the geologist has a warning for a crew that's ordered to dig

@@ -8,6 +8,8 @@ Each takes a week:
           If the crews have passed, a probe finds the other passage.
   line    Brick up 150 m of bad ground. Left bare, shale may fall after 4 weeks
           and shattered rock after 2. A fall takes 3 weeks of lining to clear.
+          A report's "safe for 3 weeks" covers only ground that's already open,
+          and digging into weaker rock can shorten it.
           Lining also seals out the water of limestone and shattered rock.
   pump    Lift 400 barrels from a low face, in place of the usual 40 a week.
           100 barrels slow the digging, and 250 stop the wagons.

@@ -679,9 +679,19 @@ test "a run that's stopped by the end of every hire doesn't try the next week" {
   expect type_lines(edit game, "l r")[0] == "West: There's no bad ground to line."
 }
 
-test "help explains the count" {
+test "help explains the count, what stops a run, and what a roof's safe weeks cover" {
   var game = Game(12)
-  expect type_lines(edit game, "help").any(line => line.starts_with("Add a count of 1 to 99"))
+  printed = type_lines(edit game, "help")
+  expect printed.any(line => line.starts_with("Add a count of 1 to 99"))
+  for words in [
+    "- the geologist has a warning",
+    "- hammers are heard",
+    "- a roof may fall",
+    "covers only ground that's already open",
+    "digging into weaker rock can shorten it",
+  ] {
+    expect printed.any(line => line.contains(words))
+  }
 }
 
 // On mountain 299, these leave 146 m to dig in week 30 of 34, just out of earshot.
