@@ -41,7 +41,7 @@ When the game ends, a chart shows where the passages really ran.
 These hold with any machines. Two gaps apply to them all:
 
 - Reading what you type, including a count, is only tested.
-- The proofs cover what happens in a week, but not the words that tell you of it, such as "Dug about 60 m." or the news of a roof fall. Nor do they cover a refusal's words, or the report's lines on rock, wagons, roof, water, aim and machines. Printed text is proved only where a rule below says so.
+- The proofs cover what happens in a week, but not the words that tell you of it, such as "Dug about 60 m." or the news of a roof fall. Each kind of news has a test of its exact words. Nor do the proofs cover a refusal's words, or the report's lines on rock, wagons, roof, water, aim and machines. Printed text is proved only where a rule below says so.
 
 Any other gap is named at the end of its rule.
 

@@ -93,6 +93,12 @@ test "a flood stops the digging until it's pumped out, and lining keeps it out" 
   expect works.week(:dig) == [:dug(40)]
 }
 
+test "a week at the pumps is news of its own" {
+  var works = Works(:sandstone, true)
+  works.heading.water = 1
+  expect works.week(:pump) == [:pumped]
+}
+
 fn works_with_fault(from: Int) -> Works {
   var works = Works(:sandstone, true)
   for at in from..from + 30 { works.mountain.rocks[at] = :fault }
