@@ -817,3 +817,32 @@ test "a run stops when weaker rock cuts short the weeks that a roof was safe for
   expect printed.has("== Week 8 of 34 ==")
   expect roof_of(printed, :east) == "Roof: 125 m is weak and unlined. IT MAY FALL THIS WEEK."
 }
+
+test "one barrel running out of the portal is singular, and none at the face is plural" {
+  var game = Game(155), first_week = Game(306)
+  printed = type_lines(edit game, "d, d, d, d l, d, d, d, d pr, d, d, d")
+  expect news_of(printed, :east) == [
+    "Dug about 46 m.",
+    "Struck granite.",
+    "Digging stopped early. The wagons and the siding were full.",
+  ]
+  one_barrel = "Water: 1 barrel a week, all running out of the portal."
+  expect conditions_of(printed, :west).has(one_barrel)
+  expect conditions_of(printed, :east)
+    .has("Water: 0 barrels at the face, 20 a week coming in. Slows at 100.")
+  expect conditions_of(type_lines(edit first_week, "d"), :east).has(one_barrel)
+}
+
+test "one barrel at the face is singular" {
+  var game = Game(552)
+  expect conditions_of(type_lines(edit game, "d, d"), :east)
+    .has("Water: 1 barrel at the face, 41 a week coming in. Slows at 100.")
+  expect news_of(type_lines(edit game, "r pu"), :east) == ["All hands worked the pumps."]
+}
+
+test "a thousand barrels are written with no comma" {
+  var game = game_in(:limestone)
+  printed = type_lines(edit game, "d 5, r 5")
+  expect conditions_of(printed, :east)
+    .has("Water: 1031 barrels at the face, 174 a week coming in. FLOODED.")
+}
