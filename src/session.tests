@@ -846,3 +846,24 @@ test "a thousand barrels are written with no comma" {
   expect conditions_of(printed, :east)
     .has("Water: 1031 barrels at the face, 174 a week coming in. FLOODED.")
 }
+
+// A noun is singular exactly when it follows the number 1.
+fn expect_agreement(line: Str) {
+  words = line.words().list()
+  for at in 1..words.size {
+    count = words[at - 1].to_int() else continue
+    noun = words[at].trim_chars(ascii_set(".,"))
+    if count == 1 { expect not noun.ends_with("s") }
+    if noun is "barrel" | "load" | "week" { expect count == 1 }
+  }
+}
+
+test "every count that's printed agrees with its noun" {
+  seed = u32(each(0..200))
+  var game = Game(seed), rng = random.new(seed)
+  while game.outcome() is none {
+    orders = haphazard_orders(game, edit rng)
+    printed = type_lines(edit game, "{orders.west.name} {orders.east.name}")
+    for line in printed { expect_agreement(line) }
+  }
+}
