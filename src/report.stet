@@ -195,11 +195,11 @@ fn seepage(heading: Heading) -> Text? {
   inflow = heading.walls.inflow()
   if inflow == 0 and heading.water == 0 { return none }
   if not heading.is_downhill {
-    return "Water: {inflow} barrels a week, all running out of the portal."
+    return "Water: {wording.barrels(inflow)} a week, all running out of the portal."
   }
 
   outlook = water_outlook(heading.water)
-  "Water: {heading.water} barrels at the face, {inflow} a week coming in. {outlook}"
+  "Water: {wording.barrels(heading.water)} at the face, {inflow} a week coming in. {outlook}"
 }
 
 fn water_outlook(barrels: Int) -> Text {

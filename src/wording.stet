@@ -40,6 +40,11 @@ pub fn offset(estimate: Estimate) -> Text {
 
 pub fn weeks(count: Int) -> Text { count.with_noun("week", "weeks") }
 
+// Not `with_noun`, which would put a comma in 1000.
+pub fn barrels(count: Int) -> Text {
+  if count == 1 { "1 barrel" } else { "{count} barrels" }
+}
+
 pub fn pounds(amount: Int) -> Text { "£{amount.with_commas()}" }
 
 // What the claims expect a player to read.
