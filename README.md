@@ -41,7 +41,7 @@ When the game ends, a chart shows where the passages really ran.
 These hold with any machines. Two gaps apply to them all:
 
 - Reading what you type, including a count, is only tested.
-- The proofs cover what happens in a week, but not the words that tell you of it, such as "Dug about 60 m." or the news of a roof fall. Each kind of news has a test of its exact words. Nor do the proofs cover a refusal's words, or the report's lines on rock, wagons, roof, water, aim and machines. Printed text is proved only where a rule below says so.
+- The proofs cover what happens in a week, but not the words that tell you of it, such as "Dug about 60 m." or the news of a roof fall. Nor do they cover a refusal's words, or the report's lines on rock, wagons, roof, water, aim and machines. Printed text is proved only where a rule below says so. Each kind of news has a test of its exact words.
 
 Any other gap is named at the end of its rule.
 
@@ -57,7 +57,7 @@ Any other gap is named at the end of its rule.
 - **Rubble.** A crew that starts a week behind a roof fall or a flood digs nothing and hauls nothing. Only a roof fall or a burst leaves a fall to clear, and that always takes three weeks of lining. Every metre's rubble is either outside or in the siding, which holds 30 loads at most. No week hauls more than the wagons can take. That they take all they can is only tested.
 - **Water.** None stands at the face that's dug uphill from the low portal. Each metre dug leaks as its rock does. Until a breakthrough, the downhill face keeps all that leaks or bursts in, less what's pumped out. Each rock's rate, and that lining seals it, are only tested.
 - **Faults.** A fault bursts only if neither crew has dug or probed any metre of it. West works first, so its work counts for East in the same week. Rock that's been probed stays probed. It's only tested that a probe covers the 250 m ahead, and that an unknown fault does burst.
-- **Warnings.** Every week opens with a report, apart from a run's later weeks, and no fault bursts and no roof falls in those. A report prints the geologist's warning exactly when there's unknown suspect rock in the 60 m ahead of that crew. No fault bursts on a crew without that warning. A report says "IT MAY FALL THIS WEEK" of a crew exactly when its roof is still up and some of its weak rock has been bare for as long as it's sure to stand. Apart from a burst, no roof falls without that warning, or on a crew that's lining. Counting the weeks that rock has been bare is only tested.
+- **Warnings.** Every week opens with a report, apart from a run's later weeks, and no fault bursts and no roof falls in those. A report prints the geologist's warning exactly when there's unknown suspect rock in the 60 m ahead of that crew. No fault bursts on a crew without that warning. A report says "IT MAY FALL THIS WEEK" of a crew exactly when its roof is still up and some of its weak rock has been bare for as long as it's sure to stand. Apart from a burst, no roof falls without that warning, or on a crew that's lining. How long each rock stands, and counting the weeks that it's been bare, are only tested.
 - **Hammers.** A report prints hammers exactly when the faces are within 120 m of each other, or once they've passed, when either is within 120 m of the passage beside it. It then says that the crews have passed exactly when they have, and names a side exactly when the other passage is well off to it. That side is the true one for each crew. No crew digs in a week whose report has hammers unless that report was printed. The loudness is only tested.
 - **Side probes.** A probe finds the other passage exactly when the faces are level or past. Its line of news prints the true side and the distance between the centres, cut to a tenth of a metre.
 - **Secrets.** Apart from the hammers, a report is made only from what the crews already know or believe. It doesn't depend on how far off the line they really are, on their luck to come or on unknown rock. NOTES.md lists what isn't secret. It's only tested that a week's work lets no secret into what the crews believe, and that the news and the other replies give none away.
