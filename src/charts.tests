@@ -1,9 +1,9 @@
 import ./game { Orders }
-import ./mountain { Mountain, Stretch }
+import ./mountain { Stretch }
+import ./samples { mountain_of }
 
 test "the section shows only rock that's been dug or probed" {
-  suspected_faults: List<Stretch> = [Stretch { from: 180, to: 360 }]
-  mountain = Mountain { rocks: List.filled(length, :shale), high_portal: :east, suspected_faults }
+  mountain = mountain_of(:shale, suspected_faults: [Stretch { from: 180, to: 360 }])
   var game = Game.under(mountain, 1)
   expect section(game) == "    W >.....??????...............................................< E"
   _ = game.play_week(Orders { west: :probe, east: :dig })

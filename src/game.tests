@@ -1,17 +1,14 @@
 import ./engineer { Engineer }
 import ./logbook { Logbook, can_play_on, haphazard_orders, hire_haphazardly }
 import ./mountain { Rock }
+import ./samples { game_in }
 import ./session
 import ./units { metre }
 
 const both_dig = Orders { west: :dig, east: :dig }
 
-fn sandstone_game(seed: u32) -> Game {
-  Game.under(Mountain { rocks: List.filled(length, :sandstone), high_portal: :east }, seed)
-}
-
 test "idle crews run out of time in the last week, and no sooner" {
-  var game = sandstone_game(1)
+  var game = game_in(:sandstone)
   for _ in 0..game.deadline {
     expect game.outcome() is none
     _ = game.play_week(Orders { west: :rest, east: :rest })
@@ -36,11 +33,8 @@ test "every deadline leaves 10 weeks to spare, and less than 11" (seed: u32) {
 
 // If one could, its probe would find a passage that the other crew might never have begun.
 test "no crew can dig the whole mountain by the longest deadline" {
-  granite = Mountain { rocks: List.filled(length, :granite), high_portal: :east }
-  var game = sandstone_game(1)
-  for _ in 0..Game.under(granite, 1).deadline {
-    _ = game.play_week(Orders { west: :dig, east: :rest })
-  }
+  var game = game_in(:sandstone)
+  for _ in 0..game_in(:granite).deadline { _ = game.play_week(Orders { west: :dig, east: :rest }) }
 
   expect game.west.depth() < length - 120
 }
@@ -57,13 +51,13 @@ test "nor can a crew with machines dig a whole mountain by its deadline" (seed: 
 }
 
 test "each crew follows its own order" {
-  var game = sandstone_game(1)
+  var game = game_in(:sandstone)
   news = game.play_week(Orders { west: :rest, east: :dig })
   expect news == News { west: [:rested], east: [:dug(48), :entered(:sandstone)] }
 }
 
 test "crews that survey often meet face to face" (seed: u32) {
-  var game = sandstone_game(seed)
+  var game = game_in(:sandstone, seed)
   while game.outcome() is none {
     order: Order = if game.weeks_worked % 4 == 3 { :survey } else { :dig }
     _ = game.play_week(Orders { west: order, east: order })
@@ -74,14 +68,14 @@ test "crews that survey often meet face to face" (seed: u32) {
 }
 
 test "crews that never survey can pass without touching" {
-  var game = sandstone_game(1)
+  var game = game_in(:sandstone)
   while game.outcome() is none { _ = game.play_week(both_dig) }
   expect game.outcome() == :out_of_time
   expect game.overlap() > 0
 }
 
 test "if one crew refuses its order, the other doesn't work either" {
-  var game = sandstone_game(1)
+  var game = game_in(:sandstone)
   expect game.play_week(Orders { west: :dig, east: :line }) fails Refused {
     side: :east,
     reason: :nothing_to_line,
@@ -91,7 +85,7 @@ test "if one crew refuses its order, the other doesn't work either" {
 }
 
 test "if both crews refuse, West's reason is given" {
-  var game = sandstone_game(1)
+  var game = game_in(:sandstone)
   expect game.play_week(Orders { west: :pump, east: :line }) fails Refused {
     side: :west,
     reason: :nothing_to_pump,
@@ -128,7 +122,7 @@ test "machines that are hired at the right time repay over £1,000 a mountain" {
 }
 
 test "the fee rewards spare weeks, and charges for a step and for overlap" {
-  var game = sandstone_game(1)
+  var game = game_in(:sandstone)
   while game.overlap() <= 0 { _ = game.play_week(both_dig) }
   spare = game.deadline - game.weeks_worked
   fee = game.fee(Joint { at: 900, step: 1_250_000 })
@@ -203,7 +197,9 @@ fn without_distances(lines: [Text]) -> List<Text> {
 test "until a survey or the hammers, no reply depends on where the passages really run" (
   seed: u32,
 ) {
-  var game = sandstone_game(seed), twin = sandstone_game(seed +% 1), rng = random.new(seed)
+  var game = game_in(:sandstone, seed)
+  var twin = game_in(:sandstone, seed +% 1)
+  var rng = random.new(seed)
   var lines: List<Text> = [
     "dig", "dig", "dig probe", "probe dig", "steer west 2 north", "steer east 1 south", "pump",
     "dig 3",

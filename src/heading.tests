@@ -1,11 +1,11 @@
 import random
+import ./samples { mountain_of }
 
 // A west heading by itself, in a mountain of one rock.
 data Works { mountain: Mountain, heading: Heading }
 
 fn Works.new(rock: Rock, is_downhill: Bool = false, seed: u32 = 1) -> Works {
-  high_portal: Side = if is_downhill { :west } else { :east }
-  mountain = Mountain { rocks: List.filled(length, rock), high_portal }
+  mountain = mountain_of(rock, high_portal: if is_downhill { :west } else { :east })
   Works { heading: Heading(:west, mountain, random.new(seed)), mountain }
 }
 

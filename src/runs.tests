@@ -1,4 +1,5 @@
-import ./mountain { Mountain, Rock, Stretch, length }
+import ./mountain { Stretch, length }
+import ./samples { mountain_of }
 
 const both_dig = Orders { west: :dig, east: :dig }
 const both_rest = Orders { west: :rest, east: :rest }
@@ -30,9 +31,7 @@ test "a run stops after the week that ends every hire" {
 // All granite, with a false alarm that one crew is warned of after two weeks of digging.
 fn game_with_suspect_rock(side: Side) -> Game {
   from = if side == :west { 100 } else { length - 300 }
-  suspected_faults: List<Stretch> = [Stretch { from, to: from + 200 }]
-  rocks = List.filled(length, Rock.granite)
-  Game.under(Mountain { rocks, high_portal: :east, suspected_faults }, 1)
+  Game.under(mountain_of(:granite, suspected_faults: [Stretch { from, to: from + 200 }]), 1)
 }
 
 test "a crew digs under the geologist's warning only in a run's first week" {

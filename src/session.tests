@@ -3,7 +3,8 @@ import random
 import ./engineer { Engineer }
 import ./heading { Order }
 import ./logbook { Logbook, can_play_on, haphazard_orders, hire_haphazardly }
-import ./mountain { Mountain, Rock, Side, Stretch, length }
+import ./mountain { Side, Stretch, length }
+import ./samples { game_in, mountain_of }
 
 // Reads a printed figure, such as "(±1.5)", as micrometres.
 fn figure(word: Str) -> Int {
@@ -195,10 +196,6 @@ test "a report warns exactly of unknown suspect rock ahead, and so of every burs
   }
 }
 
-fn game_in(rock: Rock, seed: u32 = 1) -> Game {
-  Game.under(Mountain { rocks: List.filled(length, rock), high_portal: :east }, seed)
-}
-
 test "the ending says that the faces had passed only if they had" {
   (last_orders, along) =
     each(("rest", "were 24 m short"), ("dig rest", "were level"), ("dig", "had passed by 24 m"))
@@ -248,8 +245,7 @@ test "mountain 7 plays as the README shows" {
 
 test "the commission names the high portal, and places each suspect stretch from both ends" {
   high_portal = each(Side.all)
-  suspected_faults: List<Stretch> = [Stretch { from: 150, to: 350 }]
-  mountain = Mountain { rocks: List.filled(length, :limestone), high_portal, suspected_faults }
+  mountain = mountain_of(:limestone, high_portal, [Stretch { from: 150, to: 350 }])
   told = opening(Game.under(mountain, 1), 1)
   expect told.has(
     "The {high_portal.name} portal is 36 m higher, so water will run down to that crew's face."
