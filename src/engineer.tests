@@ -1,4 +1,6 @@
-// A player for the tests. It goes only by what the reports tell.
+// A careful player for the tests. It reads the game directly, but uses no secret: only what the
+// crews know or believe. The totals that game.tests pins come from its choices, so changing any of
+// them changes those.
 import ./game { Game, Orders }
 import ./heading { Heading, Order }
 import ./hearing { listen }
@@ -8,6 +10,7 @@ import ./units { metre }
 
 pub data Engineer {
   doubt_allowed: Int = 10 * metre,  // How much the error bound may grow between surveys.
+  surveys: Bool = true,
   probes: Bool = true,
   lines: Bool = true,
   listens: Bool = true,
@@ -42,7 +45,7 @@ fn Engineer.order(self, game: Game, heading: Heading) -> Order {
   // A last survey has to come while there's still room to turn.
   dug = game.west.passage.fix.distance.value + game.east.passage.fix.distance.value
   allowed = if length - dug / metre < 300 { @doubt_allowed / 3 } else { @doubt_allowed }
-  if offset.margin - offset.settled > allowed { :survey } else { :dig }
+  if @surveys and offset.margin - offset.settled > allowed { :survey } else { :dig }
 }
 
 // Hires what a crew could use and returns the rest, unless that's refused.
@@ -65,12 +68,20 @@ fn is_useful(machine: Machine, game: Game, heading: Heading) -> Bool {
   }
 }
 
+// No fault is thinner than 30 m, so one that reaches the last 25 m of its stretch begins before
+// them, and a crew that has dug or probed that far has already found it. The other 5 m allow for
+// error in the believed depth.
+const ignored_tail = 25
+
+// Whether the next 60 m have suspect rock that's worth a probe. This is the player's own judgment
+// and not the geologist's warning. It goes by the believed depth and skips the tail of a stretch.
+// It also overlooks what the other crew has probed or dug, which at worst wastes a week.
 fn nears_suspected_fault(game: Game, heading: Heading) -> Bool {
   depth = heading.passage.fix.distance.value / metre
   game.mountain.suspected_faults.any(stretch => {
     from = if heading.side == :west { stretch.from } else { length - stretch.to }
     to = from + stretch.to - stretch.from
-    max(max(depth, heading.probed_to), from) < min(depth + 60, to - 25)
+    max(max(depth, heading.probed_to), from) < min(depth + 60, to - ignored_tail)
   })
 }
 

@@ -1,5 +1,6 @@
 import ./engineer { Engineer }
-import ./logbook { Logbook, can_play_on, haphazard_orders, hire_haphazardly }
+import ./haphazard { can_play_on, haphazard_orders, hire_haphazardly }
+import ./logbook { Logbook }
 import ./mountain { Rock }
 import ./samples { game_in }
 import ./session
@@ -40,7 +41,7 @@ test "no crew can dig the whole mountain by the longest deadline" {
 }
 
 test "nor can a crew with machines dig a whole mountain by its deadline" (seed: u32) {
-  player = Engineer { doubt_allowed: Int.max_value(), hires: true }
+  player = Engineer { surveys: false, hires: true }
   var game = Game(seed)
   while game.outcome() is none {
     player.equip(edit game, :west)
@@ -101,11 +102,8 @@ fn wins(player: Engineer) -> Int {
 test "a careful engineer nearly always wins" { expect wins(Engineer {}) >= 38 }
 
 test "neglecting surveys or lining, or surveying all the time, usually loses" {
-  player = each(
-    Engineer { doubt_allowed: 1000 * metre },
-    Engineer { doubt_allowed: metre },
-    Engineer { lines: false },
-  )
+  player =
+    each(Engineer { surveys: false }, Engineer { doubt_allowed: metre }, Engineer { lines: false })
   expect wins(player) < 20
 }
 

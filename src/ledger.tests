@@ -1,7 +1,7 @@
 // A slow model of the hires and the purse, which goes only by what's typed and printed.
 import random
 import ./game { Game }
-import ./logbook { haphazard_orders }
+import ./haphazard { haphazard_orders }
 import ./session
 
 const sides: List<Text> = ["West", "East"]

@@ -1,8 +1,9 @@
 // Whole games, with what's printed checked against the real passages.
 import random
 import ./engineer { Engineer }
+import ./haphazard { can_play_on, haphazard_orders, hire_haphazardly }
 import ./heading { Order }
-import ./logbook { Logbook, can_play_on, haphazard_orders, hire_haphazardly }
+import ./logbook { Logbook }
 import ./mountain { Side, Stretch, length }
 import ./samples { game_in, mountain_of }
 
@@ -298,7 +299,7 @@ test "the hammers, both side probes and the ending agree on a miss" {
 }
 
 test "the crews learn that they've passed when only East's face is in earshot" {
-  player = Engineer { doubt_allowed: Int.max_value() }
+  player = Engineer { surveys: false }
   var game = Game(226)
   _ = type_lines(edit game, "steer west 100 north, steer east 100 south")
   for _ in 0..33 { _ = game.play_week(player.orders(game)) }
@@ -316,7 +317,7 @@ fn stated_miss(game: Game) -> Int {
 }
 
 test "crews that passed aren't told that they missed by less than a passage's width" {
-  game = Engineer { doubt_allowed: Int.max_value() }.play(20)
+  game = Engineer { surveys: false }.play(20)
   expect game.outcome() == :out_of_time and game.overlap() > 0
   expect stated_miss(game) >= 3_000_000
 }
@@ -324,7 +325,7 @@ test "crews that passed aren't told that they missed by less than a passage's wi
 test "the ending's miss is the shorter of the holes from each face to the other passage" (
   seed: u32,
 ) {
-  game = Engineer { doubt_allowed: Int.max_value(), listens: each(true, false) }.play(seed)
+  game = Engineer { surveys: false, listens: each(true, false) }.play(seed)
   if game.outcome() != :out_of_time { return }
 
   // While there's rock between the faces, it's measured to the other face.

@@ -2,8 +2,8 @@
 import random
 import ./engineer { Engineer }
 import ./game { Game, Orders }
+import ./haphazard { hire_haphazardly }
 import ./heading { Order }
-import ./logbook { hire_haphazardly }
 import ./session { Reply }
 
 // Where a week's news gives way to the report or the ending.
