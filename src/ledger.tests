@@ -3,6 +3,7 @@ import random
 import ./game { Game }
 import ./haphazard { haphazard_orders }
 import ./session
+import ./transcript { conditions_below }
 
 const sides: List<Text> = ["West", "East"]
 const names: List<Text> = ["drills", "engine", "pumps"]
@@ -60,24 +61,14 @@ fn Ledger.expect_report(self, report: [Text]) {
   for side in sides {
     hired = names.map(name => Hire { side, name }).filter(hire => @hired.has(hire))
     listed = hired.map(hire => hire.name + if @delivered.has(hire) { "" } else { " (on the way)" })
-    expected: List<Text> = if hired.is_empty() {
-      []
-    } else {
-      ["      Machines: {listed.join(", ")}."]
-    }
+    expected: List<Text> = if hired.is_empty() { [] } else { ["Machines: {listed.join(", ")}."] }
 
-    expect paragraph(report, side).filter(line => line.contains("Machines")) == expected
+    expect conditions_below(report, side).filter(line => line.contains("Machines")) == expected
   }
 }
 
-fn paragraph(report: [Text], side: Str) -> List<Text> {
-  below =
-    report[1 + (report.find_where(line => line.starts_with("{side}  ")) else panic("no crew"))..]
-  below[..below.find_where(line => not line.starts_with(" ")) else panic("no end")]
-}
-
 fn is_blocked(report: [Text], side: Str) -> Bool {
-  paragraph(report, side).any(line => line.contains("BLOCKED") or line.contains("FLOODED"))
+  conditions_below(report, side).any(line => line.contains("BLOCKED") or line.contains("FLOODED"))
 }
 
 test "under any hires and returns, all that's printed of them agrees with the ledger" (seed: u32) {

@@ -5,35 +5,20 @@ import ./haphazard { can_play_on, haphazard_orders, hire_haphazardly }
 import ./heading { Order }
 import ./logbook { Logbook }
 import ./mountain { Side, Stretch, length }
-import ./samples { game_in, mountain_of }
-
-// Reads a printed figure, such as "(±1.5)", as micrometres.
-fn figure(word: Str) -> Int {
-  digits = word.replace("(±", "").replace(")", "").replace(".", "")
-  (digits.to_int() else panic("not a figure")) * 100_000
-}
-
-// Reads the offset that these words begin with, such as "1.5 m south of the line".
-fn offset_in(words: [Str]) -> Int {
-  match words {
-    ["on", ..] | ["the", "planned", ..] => 0
-    [amount, "m", "north", ..] => figure(amount)
-    [amount, "m", "south", ..] => -figure(amount)
-    else => panic("no offset")
-  }
-}
-
-fn position_of(printed: [Text], side: Side) -> Text {
-  printed.first_where(line => line.starts_with("{side.title}  ")) else panic("no position")
+import ./samples { game_in, game_just_out_of_earshot, game_near_breakthrough, mountain_of }
+import ./transcript {
+  before_report, burst, conditions_of, fault_warning, flood, hire_everything, hires_ended,
+  machines_of, news_of, outlook_of, position_of, read_figure, read_offset, roof_of, struck,
+  type_lines,
 }
 
 fn expect_true_bounds(printed: [Text], side: Side, course: [Int]) {
   line = position_of(printed, side)
   words = line.words().list()
-  expect (figure(words[1]) - course.size * 1_000_000).abs() <= figure(words[3])
+  expect (read_figure(words[1]) - course.size * 1_000_000).abs() <= read_figure(words[3])
 
-  believed = offset_in(words[5..])
-  expect (believed - (course.last() else 0)).abs() <= figure(words[words.size - 1])
+  believed = read_offset(words[5..])
+  expect (believed - (course.last() else 0)).abs() <= read_figure(words[words.size - 1])
 }
 
 test "under any orders, the printed reports tell the truth" (seed: u32) {
@@ -59,51 +44,11 @@ test "under any orders, the printed reports tell the truth" (seed: u32) {
 
     gap = printed.first_where(text => text.starts_with("Left to dig")) else panic("no gap")
     words = gap.words().list()
-    expect (figure(words[3]) + game.overlap() * 1_000_000).abs() <= figure(words[5])
+    expect (read_figure(words[3]) + game.overlap() * 1_000_000).abs() <= read_figure(words[5])
   }
 
   expect game.weeks_worked <= game.deadline
 }
-
-// Types lines that have commas between them, and returns the reply to the last.
-fn type_lines(edit game: Game, lines: Str) -> List<Text> {
-  var printed = List<Text>()
-  for line in lines.split(',') { printed = answer(edit game, line).lines }
-  printed
-}
-
-fn news_of(printed: [Text], side: Side) -> List<Text> {
-  printed.filter_map(line => line.strip_prefix("{side.title}: ").map(news => "{news}"))
-}
-
-// The lines of a report that come below one crew's position.
-fn conditions_of(printed: [Text], side: Side) -> List<Text> {
-  position =
-    printed.find_where(line => line.starts_with("{side.title}  ")) else panic("no position")
-  var conditions = List<Text>()
-  for line in printed[position + 1..] {
-    condition = line.strip_prefix("      ") else break
-    conditions.push(condition)
-  }
-
-  conditions
-}
-
-// The lines of a report that say what lies ahead of one crew.
-fn outlook_of(printed: [Text], side: Side) -> List<Text> {
-  conditions_of(printed, side).filter(line => line == warning or line.starts_with("Probed"))
-}
-
-// What a crew's last line lists, if it's the line of machines.
-fn machines_of(printed: [Text], side: Side) -> Text? {
-  conditions = conditions_of(printed, side)
-  "{try conditions[conditions.size - 1].strip_prefix("Machines: ")}"
-}
-
-const warning = "The geologist suspects a fault in the unprobed rock just ahead."
-const struck = "Struck shattered rock."
-const burst = "THE FAULT BURSTS IN, with mud and water. The crew got out just in time."
-const flood = "THE WATER IS OVER THE RAILS. No wagon can reach the face."
 
 test "a fault that the other crew has probed doesn't burst" {
   var game = Game(44)
@@ -123,7 +68,7 @@ test "a probe into the far side of a fault tames all of it, though the rest is s
     "d, d, d, d, l, d, d l, d pr, d, d, pr d, d l, d pu, d, d, d l, pr d, l d, d, d, l d, d, d, "
       + "d, d, pr d",
   )
-  expect before.has("== Week 27 of 34 ==") and outlook_of(before, :east) == [warning]
+  expect before.has("== Week 27 of 34 ==") and outlook_of(before, :east) == [fault_warning]
   printed = type_lines(edit game, "l d")
   expect news_of(printed, :east) == ["Dug about 34 m.", "Struck sandstone.", struck]
 }
@@ -144,7 +89,7 @@ test "East's probe comes too late for West in the same week" {
     edit game,
     "d, d, pr d, d, l d, d, d, l d, d, d, d, d pr, d l, d, d, d, d, d, d, d, d, d, d, d, d",
   )
-  expect outlook_of(before, :west) == [warning]
+  expect outlook_of(before, :west) == [fault_warning]
   printed = type_lines(edit game, "d pr")
   expect news_of(printed, :west) == ["Dug about 48 m.", struck, burst, flood]
 }
@@ -179,7 +124,7 @@ test "a report warns exactly of unknown suspect rock ahead, and so of every burs
     for side in Side.all {
       metres = logbook.probed_ahead(side)
       expected: List<Text> = if logbook.calls_for_warning(side) {
-        [warning]
+        [fault_warning]
       } else if metres > 0 {
         ["Probed for {metres} m ahead."]
       } else {
@@ -191,7 +136,7 @@ test "a report warns exactly of unknown suspect rock ahead, and so of every burs
 
     news = game.play_week(haphazard_orders(game, edit rng))
     for (side, events) in [(Side.west, news.west), (Side.east, news.east)] {
-      if events.has(:burst) { expect outlook_of(printed, side) == [warning] }
+      if events.has(:burst) { expect outlook_of(printed, side) == [fault_warning] }
       _ = logbook.record(side, events)
     }
   }
@@ -277,10 +222,10 @@ test "the aim that's printed is the position that's printed, plus the steer" (
   (bearing, sign) = each(("north", 1), ("south", -1))
   var game = game_in(:sandstone, seed)
   printed = type_lines(edit game, "dig, ".repeat(6) + "survey")
-  position = printed.first_where(line => line.starts_with("West  ")) else panic("no position")
+  position = position_of(printed, :west)
   steered = type_lines(edit game, "steer west {tenths / 10}.{tenths % 10} {bearing}")
-  expect offset_in(steered[0].words().list()[3..])
-    == offset_in(position.words().list()[5..]) + sign * Int(tenths) * 100_000
+  expect read_offset(steered[0].words().list()[3..])
+    == read_offset(position.words().list()[5..]) + sign * Int(tenths) * 100_000
   expect not steered[0].contains(" 0.0 m")
 }
 
@@ -313,7 +258,7 @@ test "the crews learn that they've passed when only East's face is in earshot" {
 fn stated_miss(game: Game) -> Int {
   ending = story.ending(game, :out_of_time)
   line = ending.first_where(line => line.starts_with("Your faces")) else panic("no faces")
-  figure(line.words().list().last_where(word => word[0].is_digit()) else panic("no figure"))
+  read_figure(line.words().list().last_where(word => word[0].is_digit()) else panic("no figure"))
 }
 
 test "crews that passed aren't told that they missed by less than a passage's width" {
@@ -410,9 +355,6 @@ test "behind blocked rails, a machine can be hired, and returned while it's on i
   expect type_lines(edit game, "l r, return w p") == ["West: Returned the pumps."]
 }
 
-const hire_everything = "hire w d, hire w e, hire w p, hire e d, hire e e, hire e p"
-const hires_ended = "The purse can't pay the rent. Every hire has ended."
-
 test "every hire ends when the purse runs short, and what's left can be spent to the last pound" {
   var game = Game(12)
   expect type_lines(edit game, "{hire_everything}, r, r, r, r")
@@ -460,15 +402,10 @@ test "a short purse isn't news once time has run out" {
   expect game.purse == 200 and ending.has("== OUT OF TIME ==") and not ending.has(hires_ended)
 }
 
-// On mountain 12, these leave West one week from breaking through.
-const first_32_weeks =
-  "d, d, d, d, d, d, d, d, d, d, pr d, d l, l pr, d, d, d, s, d, d, d, d, d, d, "
-    + "d l, d pr, d, d, s l, d pu, d s, d, d"
-
 test "the week of the breakthrough is charged to both crews, and the fee is docked" {
   (last_lines, rent, fee) = each(("hire east drills, d", "-120", "11,280"), ("d", "   0", "11,400"))
-  var game = Game(12)
-  ending = type_lines(edit game, "{first_32_weeks}, {last_lines}")
+  var game = game_near_breakthrough()
+  ending = type_lines(edit game, last_lines)
   expect game.weeks_worked == 33 and news_of(ending, :east) == []
   expect ending.join("\n")
     .contains("  Machines hired             {rent}\n  Your fee, in pounds      {fee}\n")
@@ -482,9 +419,8 @@ test "a short purse isn't news after the breakthrough, whichever crew makes it" 
 }
 
 test "the purse comes between what's left to dig and the hammers" {
-  var game = Game(12)
-  [gap, purse, hammers, _] =
-    type_lines(edit game, "{first_32_weeks}").last_items(4) else panic("no report")
+  var game = game_near_breakthrough()
+  [gap, purse, hammers, _] = type_lines(edit game, "report").last_items(4) else panic("no report")
   expect gap.starts_with("Left to dig")
     and purse.starts_with("Purse")
     and hammers.starts_with("HAMMERS")
@@ -549,13 +485,6 @@ test "the crew that breaks through gets no delivery that week" {
   ending = type_lines(edit game, "d, d, d, s, ".repeat(6) + "d, hire w e, hire e e, {orders}")
   expect game.outcome() is some(:breakthrough(_))
   expect ending.filter(line => line.contains("Delivered")).join("\n") == deliveries
-}
-
-// What a reply says before the report that it ends with.
-fn before_report(printed: [Text], game: Game) -> List<Text> {
-  last = report.weekly(game)
-  expect printed.last_items(last.size) == last
-  printed[..printed.size - last.size]
 }
 
 test "a run gives each week's news under its number, and then one report" {
@@ -643,8 +572,8 @@ test "the deadline ends a run, with no report and no word of stopping" {
 }
 
 test "a breakthrough ends a run, with no word of stopping" {
-  var game = Game(12)
-  ending = type_lines(edit game, "{first_32_weeks}, d 5")
+  var game = game_near_breakthrough()
+  ending = type_lines(edit game, "d 5")
   expect ending[..4]
     == ["-- Week 33 --", "West: Dug about 16 m.", "", "== BREAKTHROUGH in week 33 of 37 =="]
   expect ending.has("  Your fee, in pounds      11,400")
@@ -657,12 +586,12 @@ test "a run stops to show the geologist's warning, so no fault bursts without on
     printed = type_lines(edit game, "d 6")
     expect before_report(printed, game).last_items(2)
       == ["East: Dug about 24 m.", "Stopped after {played} of 6 weeks."]
-    expect outlook_of(printed, :west) == [warning] and not printed.has("West: {burst}")
+    expect outlook_of(printed, :west) == [fault_warning] and not printed.has("West: {burst}")
   }
 
   // The week after the burst is both refused and warned of.
   last = type_lines(edit game, "d 6")
-  expect last.has("West: {burst}") and outlook_of(last, :west) == [warning]
+  expect last.has("West: {burst}") and outlook_of(last, :west) == [fault_warning]
   expect before_report(last, game).last_items(2) == [
     "West: A roof fall blocks the rails. Order line to clear it.",
     "Stopped after 1 of 6 weeks.",
@@ -691,13 +620,9 @@ test "help explains the count, what stops a run, and what a roof's safe weeks co
   }
 }
 
-// On mountain 299, these leave 146 m to dig in week 30 of 34, just out of earshot.
-const first_29_weeks =
-  "d 4, d l, d pr, pr d, l d, d 3, l, d, s d, d, pr d, l, d s, d 7, pr d, s, d l, d"
-
 test "a run stops at each report of hammers, so the crews can steer by them" {
-  var game = Game(299)
-  faint = type_lines(edit game, "{first_29_weeks}, d 9")
+  var game = game_just_out_of_earshot()
+  faint = type_lines(edit game, "d 9")
   expect faint.has("== Week 31 of 34 ==")
   expect before_report(faint, game) == [
     "-- Week 30 --",
@@ -719,8 +644,8 @@ test "a run stops at each report of hammers, so the crews can steer by them" {
 }
 
 test "hammers don't stop a run in which neither crew digs" {
-  var game = Game(299)
-  printed = type_lines(edit game, "{first_29_weeks}, d, s 2")
+  var game = game_just_out_of_earshot()
+  printed = type_lines(edit game, "d, s 2")
   for side in Side.all {
     expect news_of(printed, side).count(news => news.starts_with("Surveyed.")) == 2
   }
@@ -730,15 +655,11 @@ test "hammers don't stop a run in which neither crew digs" {
 
 test "hammers stop a run in which either crew digs" {
   (orders, dug) = each(("r d", "East: Dug about 30 m."), ("d r", "West: Dug about 24 m."))
-  var game = Game(299)
-  printed = type_lines(edit game, "{first_29_weeks}, d, {orders} 2")
+  var game = game_just_out_of_earshot()
+  printed = type_lines(edit game, "d, {orders} 2")
   expect printed.has(dug) and printed.has("== Week 32 of 34 ==")
   expect before_report(printed, game).last() == "Stopped after 1 of 2 weeks."
   expect printed.any(line => line.starts_with("HAMMERS, clear."))
-}
-
-fn roof_of(printed: [Text], side: Side) -> Text? {
-  conditions_of(printed, side).first_where(line => line.starts_with("Roof: "))
 }
 
 test "a run stops to show that a roof may fall, and only the next run can bring it down" {
