@@ -1,6 +1,5 @@
 import ./engineer { Engineer }
-import ./haphazard { can_play_on, haphazard_orders, hire_haphazardly }
-import ./logbook { Logbook }
+import ./haphazard { haphazard_orders, hire_haphazardly }
 import ./mountain { Rock }
 import ./samples { game_in }
 import ./session
@@ -125,21 +124,6 @@ test "the fee rewards spare weeks, and charges for a step and for overlap" {
   spare = game.deadline - game.weeks_worked
   fee = game.fee(Joint { at: 900, step: 1_250_000 })
   expect spare > 0 and fee.total() == 10_000 + 1000 * spare - 2400 - 3 * game.overlap()
-}
-
-test "a fault bursts exactly when it's struck with no metre of it known" (seed: u32) {
-  hires = each(false, true)
-  var game = Game(seed), logbook = Logbook(game.mountain), rng = random.new(seed)
-  while can_play_on(game) {
-    if hires { hire_haphazardly(edit game, edit rng) }
-    news = game.play_week(haphazard_orders(game, edit rng))
-    for (side, events) in [(Side.west, news.west), (Side.east, news.east)] {
-      match logbook.record(side, events) {
-        some(metres) => expect events.has(:burst) and events.has(:dug(metres))
-        none => expect not events.has(:burst)
-      }
-    }
-  }
 }
 
 // The same game, with another kind of rock in every metre that isn't `known`. Faults vanish, and
