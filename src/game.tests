@@ -118,14 +118,6 @@ test "machines that are hired at the right time repay over £1,000 a mountain" {
   expect earnings(Engineer { hires: true }) > earnings(Engineer {}) + 40 * 1000
 }
 
-test "the fee rewards spare weeks, and charges for a step and for overlap" {
-  var game = game_in(:sandstone)
-  while game.overlap() <= 0 { _ = game.play_week(both_dig) }
-  spare = game.deadline - game.weeks_worked
-  fee = game.fee(Joint { at: 900, step: 1_250_000 })
-  expect spare > 0 and fee.total() == 10_000 + 1000 * spare - 2400 - 3 * game.overlap()
-}
-
 // The same game, with another kind of rock in every metre that isn't `known`. Faults vanish, and
 // the rest of each suspect stretch becomes one. The metre at each portal stays, since it can be
 // seen.

@@ -1,3 +1,8 @@
+import ./engineer { Engineer }
+import ./game { Game }
+import ./report
+import ./transcript { type_lines }
+
 // The east passage runs `north` metres north of the west one, with `gap` metres still to dig.
 fn heard(gap: Int, north: Int) -> Hammers? {
   listen(List.filled(900, 0), List.filled(900 - gap, north * metre))
@@ -17,4 +22,15 @@ test heard {
 test "hammers are loud within 40 m, and clear within 80" {
   (gap, expected) = each((39, Loudness.loud), (40, :clear), (79, :clear), (80, :faint))
   expect heard(gap, 0)?.loudness == expected
+}
+
+test "the crews learn that they've passed when only East's face is in earshot" {
+  player = Engineer { surveys: false }
+  var game = Game(226)
+  _ = type_lines(edit game, "steer west 100 north, steer east 100 south")
+  for _ in 0..33 { _ = game.play_week(player.orders(game)) }
+
+  (west, east) = (game.west.passage.course, game.east.passage.course)
+  expect (west[length - east.size] - east[east.size - 1]) / 1_000_000 == 96
+  expect report.weekly(game).any(line => line.contains("HAVE PASSED"))
 }

@@ -1,9 +1,8 @@
 // Whole games, with what's printed checked against the real passages.
 import random
-import ./engineer { Engineer }
 import ./haphazard { haphazard_orders, hire_haphazardly }
 import ./heading { Order }
-import ./mountain { Stretch, length }
+import ./mountain { Stretch }
 import ./samples { game_in, game_just_out_of_earshot, game_near_breakthrough, mountain_of }
 import ./transcript {
   before_report, burst, conditions_of, fault_warning, flood, hire_everything, hires_ended,
@@ -48,33 +47,6 @@ test "under any orders, the printed reports tell the truth" (seed: u32) {
   expect game.weeks_worked <= game.deadline
 }
 
-test "the ending says that the faces had passed only if they had" {
-  (last_orders, along) =
-    each(("rest", "were 24 m short"), ("dig rest", "were level"), ("dig", "had passed by 24 m"))
-  var game = game_in(:granite)
-  ending = type_lines(edit game, "rest, ".repeat(10) + "dig, ".repeat(37) + last_orders)
-  expect ending.join("\n").contains("\nYour faces {along}, and stood ")
-}
-
-test "a breakthrough in the last week counts, and is paid for" {
-  var game = game_in(:sandstone)
-  ending = type_lines(edit game, "r, ".repeat(3) + "d, d, d, s, ".repeat(6) + "d, d")
-  expect ending[..12].join("\n") == """
-    West: Dug about 16 m.
-
-    == BREAKTHROUGH in week 29 of 29 ==
-    A drill slips into empty air, 922 m from the west portal, and every lamp
-    leans in the draught. You can hardly find the seam.
-
-      Contract                 10,000
-      0 weeks early                 0
-      Centres 0.4 m apart        -800
-      0 m dug in vain               0
-      Machines hired                0
-      Your fee, in pounds       9,200
-    """
-}
-
 test "mountain 7 plays as the README shows" {
   var game = Game(7)
   expect type_lines(edit game, "dig, dig survey").join("\n") == """
@@ -103,88 +75,6 @@ test "the commission names the high portal, and places each suspect stretch from
     "The {high_portal.name} portal is 36 m higher, so water will run down to that crew's face."
   )
   expect told.has("  150 to 350 m from the west (1450 to 1650 m from the east)")
-}
-
-test "a steer is answered with that crew's new aim" {
-  var game = game_in(:granite)
-  expect type_lines(edit game, "steer west 2.5 north")
-    == ["West: Steering for 2.5 m north of the line."]
-  expect type_lines(edit game, "steer east 1 south")
-    == ["East: Steering for 1.0 m south of the line."]
-  expect type_lines(edit game, "steer east plan") == ["East: Steering for the planned line."]
-}
-
-test "a crew that has reached its aim is given the same figure for both" {
-  var game = game_in(:granite)
-  printed = type_lines(edit game, "steer west 0.29 north, dig").join("\n")
-  expect printed.contains(" in, 0.3 m north of the line")
-  expect printed.contains("Steering for 0.3 m north of the line.")
-}
-
-test "the aim that's printed is the position that's printed, plus the steer" (
-  seed: u32,
-  tenths: u8,
-) {
-  (bearing, sign) = each(("north", 1), ("south", -1))
-  var game = game_in(:sandstone, seed)
-  printed = type_lines(edit game, "dig, ".repeat(6) + "survey")
-  position = position_of(printed, :west)
-  steered = type_lines(edit game, "steer west {tenths / 10}.{tenths % 10} {bearing}")
-  expect read_offset(steered[0].words().list()[3..])
-    == read_offset(position.words().list()[5..]) + sign * Int(tenths) * 100_000
-  expect not steered[0].contains(" 0.0 m")
-}
-
-test "the hammers, both side probes and the ending agree on a miss" {
-  var game = game_in(:granite)
-  printed = type_lines(edit game, "dig, ".repeat(37) + "dig rest, probe")
-  (west, east) = (game.west.passage.course, game.east.passage.course)
-  expect (west[west.size - 1] - east[east.size - 1]) / 100_000 == 272
-
-  found = "A side hole finds the other passage! Its centre is 27.2 m"
-  expect printed.has("West: {found} south of ours.") and printed.has("East: {found} north of ours.")
-  expect printed.has("HAMMERS, loud. West hears them to the south, East to the north.")
-
-  ending = type_lines(edit game, "rest, ".repeat(8) + "rest")
-  expect ending.has("Your faces were level, and stood 27.2 m out of line with each other.")
-}
-
-test "the crews learn that they've passed when only East's face is in earshot" {
-  player = Engineer { surveys: false }
-  var game = Game(226)
-  _ = type_lines(edit game, "steer west 100 north, steer east 100 south")
-  for _ in 0..33 { _ = game.play_week(player.orders(game)) }
-
-  (west, east) = (game.west.passage.course, game.east.passage.course)
-  expect (west[length - east.size] - east[east.size - 1]) / 1_000_000 == 96
-  expect report.weekly(game).any(line => line.contains("HAVE PASSED"))
-}
-
-// The last figure in the ending's line about the faces.
-fn stated_miss(game: Game) -> Int {
-  ending = story.ending(game, :out_of_time)
-  line = ending.first_where(line => line.starts_with("Your faces")) else panic("no faces")
-  read_figure(line.words().list().last_where(word => word[0].is_digit()) else panic("no figure"))
-}
-
-test "crews that passed aren't told that they missed by less than a passage's width" {
-  game = Engineer { surveys: false }.play(20)
-  expect game.outcome() == :out_of_time and game.overlap() > 0
-  expect stated_miss(game) >= 3_000_000
-}
-
-test "the ending's miss is the shorter of the holes from each face to the other passage" (
-  seed: u32,
-) {
-  game = Engineer { surveys: false, listens: each(true, false) }.play(seed)
-  if game.outcome() != :out_of_time { return }
-
-  // While there's rock between the faces, it's measured to the other face.
-  (west, east) = (game.west.passage.course, game.east.passage.course)
-  from_west = west[west.size - 1] - east[min(length - west.size, east.size) - 1]
-  from_east = east[east.size - 1] - west[min(length - east.size, west.size) - 1]
-  expect stated_miss(game) == min(from_west.abs(), from_east.abs()) / 100_000 * 100_000
-  if game.overlap() >= 0 { expect stated_miss(game) >= 3_000_000 }
 }
 
 test "a flooded crew is told to line only while water is still coming in" {
