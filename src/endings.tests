@@ -26,6 +26,44 @@ test "a breakthrough in the last week counts, and is paid for" {
     """
 }
 
+test "a meeting a week early earns a bonus, and the last chart is scaled to fit the passages" {
+  var game = Game(32)
+  ending = type_lines(
+    edit game,
+    "d 4, l, pr d, d 3, d l, d pu, d pr, d 5, s l, d pu, d s, d 2, pr l, d 4, l d, s, d l, d, d",
+  )
+  expect ending.has("== BREAKTHROUGH in week 32 of 33 ==")
+  expect ending.has("leans in the draught. A little trimming, and the rails will run true.")
+  expect ending.has("  1 week early              1,000")
+  expect ending.has("  Centres 0.6 m apart      -1,200")
+  expect ending.has("  Your fee, in pounds       9,800")
+
+  chart = ending.last_items(8)
+  expect chart[0].starts_with("Where the passages really ran")
+  expect chart[1..].map(row => "{row[..5].trim()}")
+    == ["2 N", "0", "2 S", "4 S", "6 S", "8 S", "10 S"]
+}
+
+test "crews that break in from the side pay for the kink and for the overlap" {
+  var game = Game(54)
+  ending = type_lines(
+    edit game,
+    "d 4, pr l, d, d l, l d, d pr, d, l d, d 9, l pr, pu d, d 5, l d, pu d, d",
+  )
+  expect ending.join("\n").contains("""
+    == BREAKTHROUGH in week 30 of 34 ==
+    A drill slips into empty air, 871 m from the west portal, and every lamp
+    leans in the draught. The trains will always slow for the kink.
+
+      Contract                 10,000
+      4 weeks early             4,000
+      Centres 2.9 m apart      -5,800
+      14 m dug in vain            -42
+      Machines hired                0
+      Your fee, in pounds       8,158
+    """)
+}
+
 test "the fee rewards spare weeks, and charges for a step and for overlap" {
   var game = game_in(:sandstone)
   while game.overlap() <= 0 { _ = game.play_week(Orders { west: :dig, east: :dig }) }
@@ -40,6 +78,18 @@ test "the ending says that the faces had passed only if they had" {
   var game = game_in(:granite)
   ending = type_lines(edit game, "rest, ".repeat(10) + "dig, ".repeat(37) + last_orders)
   expect ending.join("\n").contains("\nYour faces {along}, and stood ")
+}
+
+test "crews that passed and ran out of time are told how far they passed and missed" {
+  var game = Game(227)
+  ending = type_lines(
+    edit game,
+    "d 5, l d, d 3, pr, l, d, d l, d 3, l, s d, d s, d, l d, d 4, l pr, pu d, d 5, s l, l s, d",
+  )
+  expect ending.has("== OUT OF TIME ==")
+  expect ending.has(
+    "Your faces had passed by 58 m, and stood at least 5.1 m off each other's course."
+  )
 }
 
 test "the hammers, both side probes and the ending agree on a miss" {

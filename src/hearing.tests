@@ -34,3 +34,15 @@ test "the crews learn that they've passed when only East's face is in earshot" {
   expect (west[length - east.size] - east[east.size - 1]) / 1_000_000 == 96
   expect report.weekly(game).any(line => line.contains("HAVE PASSED"))
 }
+
+test "crews that have just passed share a mark in the chart, and hear each other through the wall" {
+  var game = Game(120)
+  printed =
+    type_lines(edit game, "d 5, pr l, d, l, d pr, d 4, d l, d pu, d 5, d pr, d 5, d l, pr d, d")
+  expect printed.has("== Week 30 of 34 ==") and printed.has("Left to dig: -2.3 m (±14.5).")
+  expect printed.has("HAMMERS, loud. West hears them to the north, East to the south.")
+  expect printed.has("The sound comes through the side wall. THE CREWS HAVE PASSED EACH OTHER.")
+
+  chart = printed.first_where(line => line.starts_with("    W ")) else panic("no chart")
+  expect chart.count("*") == 1 and not chart.has('>') and not chart.has('<')
+}

@@ -102,6 +102,18 @@ test "pumps lift nothing in the week of their delivery, and 120 barrels in the n
   expect by_hand.east.water == 227
 }
 
+test "the crew that digs uphill may hire pumps, and pays for them with nothing to lift" {
+  var game = Game(7)
+  expect not game.west.is_downhill
+  expect type_lines(edit game, "hire w p") == ["West: Hired the pumps."]
+  expect type_lines(edit game, "r").has("West: Delivered: pumps.")
+
+  printed = type_lines(edit game, "d r")
+  expect machines_of(printed, :west) == "pumps."
+  expect not conditions_of(printed, :west).any(line => line.starts_with("Water:"))
+  expect printed.has("Purse: £1,920. Rent: £40 a week.")
+}
+
 test "drills double granite's pace, and leave more doubt even once they're returned" {
   var game = Game(12), by_hand = Game(12)
   first = type_lines(edit game, "hire west drills, r")

@@ -38,3 +38,16 @@ test "help explains the count, what stops a run, and what a roof's safe weeks co
     expect printed.any(line => line.contains(words))
   }
 }
+
+test "a question mark, a blank line, a steer that's too far and Q all take no time" {
+  var game = Game(12)
+  expect answer(edit game, "?") == answer(edit game, "help")
+  expect answer(edit game, "") == answer(edit game, "report")
+  expect answer(edit game, "steer west 101 north") == Reply {
+    lines: [`Steer as in "steer west 2.5 north", by up to 100 m, or "steer west plan".`],
+  }
+
+  expect answer(edit game, "Q")
+    == Reply { lines: ["You leave the mountain to someone else."], is_last: true }
+  expect game.weeks_worked == 0
+}

@@ -1,6 +1,7 @@
 // What the player is told of a crew's aim.
+import ./game { Game }
 import ./samples { game_in }
-import ./transcript { position_of, read_offset, type_lines }
+import ./transcript { conditions_of, position_of, read_offset, type_lines }
 
 test "a steer is answered with that crew's new aim" {
   var game = game_in(:granite)
@@ -30,4 +31,13 @@ test "the aim that's printed is the position that's printed, plus the steer" (
   expect read_offset(steered[0].words().list()[3..])
     == read_offset(position.words().list()[5..]) + sign * Int(tenths) * 100_000
   expect not steered[0].contains(" 0.0 m")
+}
+
+test "a survey leaves the aim as it was, and the crew digs on to it" {
+  var game = Game(12)
+  surveyed = type_lines(edit game, "steer west 2 north, d r, s r")
+  expect position_of(surveyed, :west).ends_with(" in, 1.2 m north of the line (±0.1)")
+  expect conditions_of(surveyed, :west).has("Steering for 2.0 m north of the line.")
+  expect position_of(type_lines(edit game, "d r"), :west)
+    == "West  48.0 m (±0.3) in, 2.0 m north of the line (±0.1)"
 }
