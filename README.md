@@ -65,3 +65,8 @@ Any other gap is named at the end of its rule.
 The rock that a probe shows, the charts' drawing, the chance that an overdue roof falls and what gets lined are only tested. So is the balance: a careful test player wins at least 38 of the first 40 mountains. One that skips surveying or timely lining loses most of them, and one that never probes loses at least 16. One that hires machines as it needs them earns over £1,000 more a mountain.
 
 The proofs are about calls that return. Overflow and indexes are checked at run time wherever they aren't proved safe.
+
+## Reading the code
+A function whose name begins with `spec_` is the twin of the one without it, as `spec_rent` is of `rent`. The plain one runs in the game. Its twin only says what the answer should be, and a claim proves that the two agree.
+
+Specs and claims repeat bare numbers on purpose, such as 5760 for the minutes in a week of wading, or 90 for the doubt that a metre adds. If they shared the code's constants, one slip would change both sides and the proof would still pass. So keep the specs, and the slow models in the tests, apart from the code that they check.

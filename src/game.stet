@@ -1,12 +1,11 @@
 // The contract: two headings, a deadline and a fee.
 import random
 import ./heading {
-  Event, Heading, Order, Refusal, is_open, keeps_rules, minutes_a_week, takes_delivery,
-  works_a_week,
+  Event, Heading, Order, Refusal, keeps_rules, minutes_a_week, takes_delivery, works_a_week,
 }
 import ./hearing { listen }
 import ./machines { Machine, Status }
-import ./meeting { Joint, find_joint, touch }
+import ./meeting { Joint, find_joint, spec_touch }
 import ./mountain { Known, Mountain, Side, length }
 import ./units { Micrometres, decimetre }
 
@@ -44,7 +43,7 @@ pub type Game {
   claim every method { @mountain == old @mountain and @deadline == old @deadline }
   // The purse is never overdrawn, and can always pay for the coming week.
   claim 0 <= @purse <= 2000
-  claim @owed() <= @purse or not @goes_on()
+  claim @spec_rent() <= @purse or not @goes_on()
 
 pub fn Game.new(seed: u32) -> Game {
   var rng = random.stream(seed, 0)
@@ -55,7 +54,7 @@ pub fn Game.new(seed: u32) -> Game {
 pub fn Game.under(take mountain: Mountain, seed: u32) -> Game {
   proved require mountain.suspects_every_fault()
   claim result.goes_on()
-  claim result.purse == 2000 and result.owed() == 0
+  claim result.purse == 2000 and result.spec_rent() == 0
 
   Game {
     west: Heading(:west, mountain, random.stream(seed, 1)),
@@ -80,15 +79,29 @@ pub fn Game.heading(self, side: Side) -> read Heading {
 
 // What one crew learns counts for both.
 pub fn Game.known(self) -> Known {
+  claim result == spec_known(@west, @east)
+
   Known { west: @west.known_depth(), east: @east.known_depth() }
 }
 
+// The rock that these headings have dug or probed.
+spec fn spec_known(west: Heading, east: Heading) -> Known {
+  Known {
+    west: max(west.passage.course.size, west.probed_to),
+    east: max(east.passage.course.size, east.probed_to),
+  }
+}
+
 // What the coming week will take from the purse.
-pub fn Game.rent(self) -> Int { @west.machines.rent() + @east.machines.rent() }
+pub fn Game.rent(self) -> Int {
+  claim result == @spec_rent()
 
-pub spec fn Game.owed(self) -> Int { @west.machines.owed() + @east.machines.owed() }
+  @west.machines.rent() + @east.machines.rent()
+}
 
-pub spec fn Game.is_through(self) -> Bool { touch(@west.passage.course, @east.passage.course) }
+pub spec fn Game.spec_rent(self) -> Int { @west.machines.spec_rent() + @east.machines.spec_rent() }
+
+pub spec fn Game.is_through(self) -> Bool { spec_touch(@west.passage.course, @east.passage.course) }
 
 pub spec fn Game.goes_on(self) -> Bool { not @is_through() and @weeks_worked < @deadline }
 
@@ -118,44 +131,44 @@ pub fn Game.refusal(self, orders: Orders) -> Refused? {
 // The west crew works first, so the east crew digs with what it has learned. If it breaks through,
 // the east crew has nothing left to do.
 pub fn Game.play_week(edit self, orders: Orders) -> News {
-  proved require @owed() <= @purse
+  proved require @spec_rent() <= @purse
   claim keeps_rules(old @west, @west, orders.west) and keeps_rules(old @east, @east, orders.east)
   claim if fails { identical(self, old self) }
 
   // A legal pair of orders is always accepted, and takes one week.
   claim succeeds == (old self).allows(orders)
   claim if succeeds { @weeks_worked == old @weeks_worked + 1 }
-  claim if succeeds { @purse == old @purse - (old self).owed() }
+  claim if succeeds { @purse == old @purse - (old self).spec_rent() }
   claim if succeeds {
     works_a_week(old @west, @west, orders.west, result.west, @mountain, old @east.passage.course)
   }
 
-  claim if succeeds and not touch(@west.passage.course, old @east.passage.course) {
+  claim if succeeds and not spec_touch(@west.passage.course, old @east.passage.course) {
     works_a_week(old @east, @east, orders.east, result.east, @mountain, @west.passage.course)
   }
 
-  claim if succeeds and touch(@west.passage.course, old @east.passage.course) {
+  claim if succeeds and spec_touch(@west.passage.course, old @east.passage.course) {
     identical(@east, old @east) and result.east.is_empty()
   }
 
   // Every hire ends exactly when the purse can't pay for another week. Or else the only change to
   // the machines is a delivery.
   claim if succeeds {
-    result.hires_ended == (@goes_on() and @purse < (old self).owed())
+    result.hires_ended == (@goes_on() and @purse < (old self).spec_rent())
   }
 
-  claim if succeeds and result.hires_ended { @owed() == 0 }
+  claim if succeeds and result.hires_ended { @spec_rent() == 0 }
   claim if succeeds and not result.hires_ended {
     takes_delivery(old @west, @west, old @east.passage.course)
       and takes_delivery(old @east, @east, @west.passage.course)
   }
 
   claim if succeeds and result.west.has(:burst) {
-    @mountain.is_unknown_fault(:west, @west.depth() - 1, reached(old @west, old @east))
+    @mountain.is_unknown_fault(:west, @west.depth() - 1, spec_known(old @west, old @east))
   }
 
   claim if succeeds and result.east.has(:burst) {
-    @mountain.is_unknown_fault(:east, @east.depth() - 1, reached(@west, old @east))
+    @mountain.is_unknown_fault(:east, @east.depth() - 1, spec_known(@west, old @east))
   }
 
   // The report warns of such rock, as `report.weekly` claims.
@@ -168,11 +181,11 @@ pub fn Game.play_week(edit self, orders: Orders) -> News {
 
   // A roof falls only if it was overdue as the week began, which the report warns of too.
   claim if succeeds and result.west.has(:roof_fell) {
-    orders.west != :line and (old @west.walls).is_overdue()
+    orders.west != :line and (old @west.walls).spec_may_fall()
   }
 
   claim if succeeds and result.east.has(:roof_fell) {
-    orders.east != :line and (old @east.walls).is_overdue()
+    orders.east != :line and (old @east.walls).spec_may_fall()
   }
 
   if @refusal(orders) is some(refused) { fail refused }
@@ -190,9 +203,9 @@ pub fn Game.play_week(edit self, orders: Orders) -> News {
 
 // Returns whether every hire has ended, because the purse can't pay for the week to come.
 fn Game.pay_rent(edit self) -> Bool {
-  proved require @owed() <= @purse
-  claim @purse == old @purse - (old self).owed()
-  claim result == (@goes_on() and @purse < (old self).owed())
+  proved require @spec_rent() <= @purse
+  claim @purse == old @purse - (old self).spec_rent()
+  claim result == (@goes_on() and @purse < (old self).spec_rent())
 
   (rent, is_over) = (@rent(), @outcome() is not none)
   @purse -= rent
@@ -203,17 +216,9 @@ fn Game.pay_rent(edit self) -> Bool {
   true
 }
 
-// The rock that these headings have dug or probed.
-spec fn reached(west: Heading, east: Heading) -> Known {
-  Known {
-    west: max(west.passage.course.size, west.probed_to),
-    east: max(east.passage.course.size, east.probed_to),
-  }
-}
-
 // One of the 60 metres ahead of this face is suspect, and neither crew has dug or probed it.
 pub spec fn Game.nears_suspect_rock(self, side: Side) -> Bool {
-  @mountain.is_suspect_ahead(side, @heading(side).depth(), reached(@west, @east))
+  @mountain.spec_calls_for_warning(side, @heading(side).depth(), spec_known(@west, @east))
 }
 
 // The report tells of them exactly then, as `report.weekly` claims.
@@ -257,7 +262,7 @@ spec fn Game.is_same_but_for_hire(
 }
 
 spec fn Game.can_hire(self, side: Side, machine: Machine) -> Bool {
-  @heading(side).machines.status(machine) == :not_hired and @owed() + machine.rent <= @purse
+  @heading(side).machines.status(machine) == :not_hired and @spec_rent() + machine.rent <= @purse
 }
 
 pub spec fn Game.follows_hire(self, before: Game, side: Side, machine: Machine) -> Bool {
@@ -279,7 +284,7 @@ pub fn Game.hire(edit self, side: Side, machine: Machine) {
 
 spec fn Game.can_return(self, side: Side, machine: Machine) -> Bool {
   status = @heading(side).machines.status(machine)
-  status == :on_the_way or (status == :delivered and is_open(@heading(side)))
+  status == :on_the_way or (status == :delivered and not @heading(side).spec_is_blocked())
 }
 
 pub spec fn Game.follows_return(self, before: Game, side: Side, machine: Machine) -> Bool {

@@ -1,7 +1,7 @@
 // One crew's end of the works, and what a week's order does there.
 import random { Rng }
 import ./machines { Machine, Machines, Status }
-import ./meeting { find_joint, separation, stops_at_first_touch, touch, true_separation }
+import ./meeting { separation, spec_separation, spec_touch, stops_at_first_touch, touch }
 import ./mountain { Band, Known, Mountain, Rock, Side, length }
 import ./passage { Fix, Passage, continues }
 import ./units { Micrometres }
@@ -104,7 +104,13 @@ pub spec fn Heading.is_same_but_for_hire(
   }
 }
 
-pub fn Heading.is_blocked(self) -> Bool { @blockage() is not none }
+pub fn Heading.is_blocked(self) -> Bool {
+  claim result == @spec_is_blocked()
+
+  @blockage() is not none
+}
+
+pub spec fn Heading.spec_is_blocked(self) -> Bool { @walls.fall_weeks > 0 or @water >= 250 }
 
 // What keeps the wagons from the face, if anything does.
 fn Heading.blockage(self) -> Refusal? {
@@ -119,7 +125,7 @@ pub fn Heading.refusal(self, order: Order) -> Refusal? {
   // The reason is true, and every remedy that it names is open to the crew.
   claim if result == :fallen { @walls.fall_weeks > 0 and @can_do(:line) }
   claim if result is some(:flooded | :still_flooding) {
-    @water >= 250 and @can_do(:pump) and (result == :still_flooding) == (@walls.leaks() > 0)
+    @water >= 250 and @can_do(:pump) and (result == :still_flooding) == (@walls.spec_inflow() > 0)
   }
 
   claim every remedy: Order {
@@ -137,7 +143,7 @@ pub fn Heading.refusal(self, order: Order) -> Refusal? {
 // Whether an order is legal.
 pub spec fn Heading.can_do(self, order: Order) -> Bool {
   match order {
-    :dig | :probe | :survey => is_open(self)
+    :dig | :probe | :survey => not @spec_is_blocked()
     :line => @walls.fall_weeks > 0 or @walls.bare_metres() > 0
     :pump => @water > 0
     :rest => true
@@ -153,7 +159,7 @@ pub fn Heading.pace(self, rock: Rock) -> Int {
 // heading that's driven downhill has to pull its full wagons up.
 pub fn Heading.haulage(self) -> Int {
   spec usual = (if @is_downhill { 42_000 } else { 50_000 }) / (600 + @depth())
-  claim if is_open(self) {
+  claim if not @spec_is_blocked() {
     result == if @machines.engine == :delivered { 2 * usual } else { usual }
   }
 
@@ -175,12 +181,12 @@ pub fn Heading.work(
   claim keeps_rules(old self, self, order)
   claim works_a_week(old self, self, order, result, mountain, other)
   claim takes_delivery(old self, self, other)
-  claim @machines.owed() == (old @machines).owed()
-  claim if result.has(:roof_fell) { order != :line and (old @walls).is_overdue() }
+  claim @machines.spec_rent() == (old @machines).spec_rent()
+  claim if result.has(:roof_fell) { order != :line and (old @walls).spec_may_fall() }
   claim if result.has(:burst) { order == :dig }
   claim if result.has(:burst) { mountain.is_unknown_fault(@side, @depth() - 1, known) }
   claim if result.has(:burst) and mountain.suspects_every_fault() {
-    mountain.is_suspect_ahead(@side, old @depth(), known)
+    mountain.spec_calls_for_warning(@side, old @depth(), known)
   }
 
   spare_wagons = @clear_siding()
@@ -194,7 +200,7 @@ pub fn Heading.work(
   }
 
   // A breakthrough ends the job before the week is out.
-  if @touches(other) { return events }
+  if touch(@passage.course, other) { return events }
 
   if @walls.weather(edit @rng, is_propped: order == :line) { events.push(:roof_fell) }
   inrush = if events.has(:burst) { inrush_barrels } else { 0 }
@@ -210,7 +216,7 @@ pub spec fn keeps_rules(before: Heading, after: Heading, order: Order) -> Bool {
     and (order is :dig | :survey or after.passage.fix == before.passage.fix)
     and after.passage.aim == before.passage.aim
     and 0 <= after.hauled - before.hauled <= before.haulage()
-    and (is_open(before)
+    and (not before.spec_is_blocked()
       or (after.passage.course == before.passage.course and after.hauled == before.hauled))
 }
 
@@ -223,7 +229,7 @@ pub spec fn works_a_week(
   mountain: Mountain,
   other: [Micrometres],
 ) -> Bool {
-  is_through = touch(after.passage.course, other)
+  is_through = spec_touch(after.passage.course, other)
   stops_at_first_touch(after.passage.course, before.passage.course, other)
     and (order != :dig or digs_a_week(before, after, news, is_through))
     and (order != :dig or keeps_pace(before, after, news, mountain, is_through))
@@ -285,7 +291,7 @@ spec fn finds_passage(before: Heading, order: Order, news: [Event], other: [Micr
   course = before.passage.course
   is_found = any event in news { event is :found_passage(_) }
   is_found == (order == :probe and course.size + other.size >= length) and every event in news {
-    if event is :found_passage(north) { north == true_separation(course, other) }
+    if event is :found_passage(north) { north == spec_separation(course, other) }
   }
 }
 
@@ -299,7 +305,7 @@ spec fn blocks_rails(before: Heading, after: Heading, order: Order, news: [Event
 spec fn opens_leaks(before: Heading, after: Heading, mountain: Mountain) -> Bool {
   dug = range_list(before.passage.course.size, after.passage.course.size)
   opened = dug.sum(depth => mountain.leaks_at(before.side, depth))
-  after.walls.leaks() == before.walls.leaks() + opened
+  after.walls.spec_inflow() == before.walls.spec_inflow() + opened
 }
 
 // All that leaks or bursts in stays at the face, but for what the pumps lift.
@@ -307,21 +313,17 @@ spec fn gathers_water(before: Heading, after: Heading, order: Order, news: [Even
   inrush = if news.has(:burst) { 300 } else { 0 }
   by_hand = if order == :pump { 400 } else { 40 }
   lifted = if before.machines.pumps == :delivered { by_hand + 120 } else { by_hand }
-  after.water == max(before.water + after.walls.leaks() + inrush - lifted, 0)
+  after.water == max(before.water + after.walls.spec_inflow() + inrush - lifted, 0)
 }
 
 // Machines arrive exactly when a week ends with the rails clear, and without this crew's
 // breakthrough.
 pub spec fn takes_delivery(before: Heading, after: Heading, other: [Micrometres]) -> Bool {
-  if is_open(after) and not touch(after.passage.course, other) {
+  if not after.spec_is_blocked() and not spec_touch(after.passage.course, other) {
     after.machines.have_arrived(before.machines)
   } else {
     after.machines == before.machines
   }
-}
-
-pub spec fn is_open(heading: Heading) -> Bool {
-  heading.walls.fall_weeks == 0 and heading.water < 250
 }
 
 // The wagons run whatever the order is. Returns how many more loads they could take this week.
@@ -343,13 +345,13 @@ fn Heading.dig(
   require spare_wagons >= 0
   proved require spare_wagons + siding_loads - @rubble >= 16
   claim 0 <= @hauled - old @hauled <= spare_wagons
-  claim digs_a_week(old self, self, result, touch(@passage.course, other))
-  claim keeps_pace(old self, self, result, mountain, touch(@passage.course, other))
+  claim digs_a_week(old self, self, result, spec_touch(@passage.course, other))
+  claim keeps_pace(old self, self, result, mountain, spec_touch(@passage.course, other))
   claim shakes_sights(old self, self)
   claim opens_leaks(old self, self, mountain)
   claim blocks_rails(old self, self, :dig, result)
   claim every event in result { event is not :found_passage(_) | :roof_fell }
-  claim if @walls.is_overdue() { (old @walls).is_overdue() }
+  claim if @walls.spec_may_fall() { (old @walls).spec_may_fall() }
   claim stops_at_first_touch(@passage.course, old @passage.course, other)
   claim if result.has(:burst) { mountain.is_unknown_fault(@side, @depth() - 1, known) }
   claim if result.has(:burst) and mountain.suspects_every_fault() {
@@ -364,7 +366,7 @@ fn Heading.dig(
   }
 
   spec week = minutes
-  while minutes > 0 and not @touches(other) {
+  while minutes > 0 and not touch(@passage.course, other) {
     invariant not events.has(:burst) and not events.has(:roof_fell)
 
     // A week has 5,760 to 8,640 minutes, and a metre takes 144 to 360 of them.
@@ -395,10 +397,6 @@ fn Heading.dig(
 
   events.insert(0, :dug(@depth() - start))
   events
-}
-
-fn Heading.touches(self, other: [Micrometres]) -> Bool {
-  find_joint(@passage.course, other) is not none
 }
 
 // Why the next metre can't be dug, if it can't.

@@ -1,5 +1,5 @@
 // What the crews hear when they hammer signals to each other at the end of a week.
-import ./meeting { miss, separation, true_separation }
+import ./meeting { miss, separation, spec_separation }
 import ./mountain { length }
 import ./units { Micrometres, metre }
 
@@ -16,7 +16,7 @@ pub data Hammers {
 
 pub fn listen(west: [Micrometres], east: [Micrometres]) -> Hammers? {
   spec rock_between = max(length - west.size - east.size, 0) * metre
-  spec aside = true_separation(west, east)
+  spec aside = spec_separation(west, east)
   claim (result is not none) == (is_in_earshot(west, east) or is_in_earshot(east, west))
   claim if result is some(heard) {
     heard.have_passed == (west.size + east.size > length)
@@ -48,7 +48,7 @@ pub fn listen(west: [Micrometres], east: [Micrometres]) -> Hammers? {
 // This passage's face is within 120 m of the other's, or once they've passed, of what's beside it.
 spec fn is_in_earshot(course: [Micrometres], other: [Micrometres]) -> Bool {
   ahead = max(length - course.size - other.size, 0) * metre
-  aside = true_separation(course, other)
+  aside = spec_separation(course, other)
   ahead * ahead + aside * aside <= 120 * metre * 120 * metre
 }
 

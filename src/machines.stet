@@ -37,12 +37,12 @@ pub fn Machines.is_delivered(self, machine: Machine) -> Bool { @status(machine) 
 
 // In pounds a week. A machine costs as much on its way as it does at work.
 pub fn Machines.rent(self) -> Int {
-  claim result == @owed()
+  claim result == @spec_rent()
 
   Machine.all.sum(machine => if @is_hired(machine) { machine.rent } else { 0 })
 }
 
-pub spec fn Machines.owed(self) -> Int {
+pub spec fn Machines.spec_rent(self) -> Int {
   (if @drills == :not_hired { 0 } else { 120 })
     + (if @engine == :not_hired { 0 } else { 20 })
     + (if @pumps == :not_hired { 0 } else { 40 })

@@ -10,10 +10,16 @@ pub data Joint {
   step: Micrometres,  // How far apart the two centre lines are.
 }
 
+pub fn touch(west: [Micrometres], east: [Micrometres]) -> Bool {
+  claim result == spec_touch(west, east)
+
+  find_joint(west, east) is not none
+}
+
 // Some metre of one passage shares ground, or an edge, with some metre of the other. Measured from
 // the west, its metre i runs from i to i + 1, and the east's metre j from length - j - 1 to
 // length - j. Each reaches a metre and a half to either side of its centre.
-pub spec fn touch(west: [Micrometres], east: [Micrometres]) -> Bool {
+pub spec fn spec_touch(west: [Micrometres], east: [Micrometres]) -> Bool {
   any i in 0..west.size {
     any j in 0..east.size {
       spans_meet(i, i + 1, length - j - 1, length - j)
@@ -49,16 +55,16 @@ pub spec fn stops_at_first_touch(
   earlier: [Micrometres],
   other: [Micrometres],
 ) -> Bool {
-  every depth in earlier.size..course.size { not touch(course[..depth], other) }
+  every depth in earlier.size..course.size { not spec_touch(course[..depth], other) }
 }
 
 // So either crew can put its own passage first.
 pub proof fn touch_is_mutual(west: [Micrometres], east: [Micrometres]) {
-  claim touch(west, east) == touch(east, west)
+  claim spec_touch(west, east) == spec_touch(east, west)
 }
 
 pub fn find_joint(west: [Micrometres], east: [Micrometres]) -> Joint? {
-  claim (result is not none) == touch(west, east)
+  claim (result is not none) == spec_touch(west, east)
   claim if result is some(joint) { joint.joins(west, east) }
 
   for i in max(length - 1 - east.size, 0)..west.size {
@@ -82,21 +88,15 @@ fn joint_at(depth: Int, offset: Micrometres, east: [Micrometres]) -> Joint? {
 // How far north of this passage's face the other passage is: its face if that's still ahead, and
 // otherwise the part of it that's abreast.
 pub fn separation(course: [Micrometres], other: [Micrometres]) -> Micrometres {
-  claim result == true_separation(course, other)
+  claim result == spec_separation(course, other)
 
   reach = min(other.size, length - course.size)
   face_offset(other[..reach]) - face_offset(course)
 }
 
-// How far to one side the passages are. Once the faces have passed, each has its own distance to
-// the other passage, and this is the shorter.
-pub fn miss(west: [Micrometres], east: [Micrometres]) -> Micrometres {
-  min(separation(west, east).abs(), separation(east, west).abs())
-}
-
 // The separation, by where things are on the ground. The other's metre j runs from length - j - 1
 // to length - j, so this is the metre that begins level with the face, or else the last one dug.
-pub spec fn true_separation(course: [Micrometres], other: [Micrometres]) -> Int {
+pub spec fn spec_separation(course: [Micrometres], other: [Micrometres]) -> Int {
   level = length - 1 - course.size
   nearest = if level < other.size { level } else { other.size - 1 }
   offset_at(other, nearest) - offset_at(course, course.size - 1)
@@ -105,6 +105,12 @@ pub spec fn true_separation(course: [Micrometres], other: [Micrometres]) -> Int 
 // Behind a passage's first metre is its portal, which is on the planned line.
 spec fn offset_at(course: [Micrometres], depth: Int) -> Int {
   if 0 <= depth < course.size { course[depth] } else { 0 }
+}
+
+// How far to one side the passages are. Once the faces have passed, each has its own distance to
+// the other passage, and this is the shorter.
+pub fn miss(west: [Micrometres], east: [Micrometres]) -> Micrometres {
+  min(separation(west, east).abs(), separation(east, west).abs())
 }
 
 // No metre lies more than three eighths of a metre to the side of the one before.
@@ -118,9 +124,9 @@ pub spec fn is_unbroken(course: [Micrometres]) -> Bool {
 // to its north, the other has this one's to its south, however far they've passed.
 pub proof fn sides_are_opposite(west: [Micrometres], east: [Micrometres]) {
   require west.size <= length, east.size <= length
-  require is_unbroken(west), is_unbroken(east), not touch(west, east)
-  claim (true_separation(west, east) > 0) == (true_separation(east, west) < 0)
-  claim (true_separation(west, east) < 0) == (true_separation(east, west) > 0)
+  require is_unbroken(west), is_unbroken(east), not spec_touch(west, east)
+  claim (spec_separation(west, east) > 0) == (spec_separation(east, west) < 0)
+  claim (spec_separation(west, east) < 0) == (spec_separation(east, west) > 0)
 
   if west.size + east.size > length { stays_on_one_side(west, east, west.size - 1) }
 }
@@ -128,7 +134,7 @@ pub proof fn sides_are_opposite(west: [Micrometres], east: [Micrometres]) {
 // From East's face to West's metre at `depth`, there's a wall between them, on the same side.
 proof fn stays_on_one_side(west: [Micrometres], east: [Micrometres], depth: Int) {
   require 0 <= length - east.size <= depth < west.size <= length
-  require is_unbroken(west), is_unbroken(east), not touch(west, east)
+  require is_unbroken(west), is_unbroken(east), not spec_touch(west, east)
 
   spec first = east[east.size - 1] - west[length - east.size]
   spec here = east[length - 1 - depth] - west[depth]

@@ -100,13 +100,23 @@ pub fn Mountain.is_suspect(self, side: Side, depth: Int) -> Bool {
 
 // Whether the geologist warns a crew whose face is at `depth`.
 pub fn Mountain.calls_for_warning(self, side: Side, depth: Int, known: Known) -> Bool {
-  claim result == @is_suspect_ahead(side, depth, known)
+  claim result == @spec_calls_for_warning(side, depth, known)
 
   for ahead in depth..depth + warning_metres {
     if @is_suspect(side, ahead) and not known.has(side, ahead) { return true }
   }
 
   false
+}
+
+// One of the 60 metres ahead of a face is both suspect and unknown.
+pub spec fn Mountain.spec_calls_for_warning(self, side: Side, depth: Int, known: Known) -> Bool {
+  any ahead in depth..depth + 60 { @is_suspect_and_unknown(side, ahead, known) }
+}
+
+pub spec fn Mountain.is_suspect_and_unknown(self, side: Side, depth: Int, known: Known) -> Bool {
+  at = if side == :west { depth } else { length - 1 - depth }
+  any_covers(@suspected_faults, at) and known.west <= at < length - known.east
 }
 
 // `at` counts from the west.
@@ -119,16 +129,6 @@ spec fn covers_faults(stretches: [Stretch], rocks: [Rock]) -> Bool {
 }
 
 pub spec fn Mountain.suspects_every_fault(self) -> Bool { covers_faults(@suspected_faults, @rocks) }
-
-// One of the 60 metres ahead of a face is both suspect and unknown.
-pub spec fn Mountain.is_suspect_ahead(self, side: Side, depth: Int, known: Known) -> Bool {
-  any ahead in depth..depth + 60 { @is_suspect_and_unknown(side, ahead, known) }
-}
-
-pub spec fn Mountain.is_suspect_and_unknown(self, side: Side, depth: Int, known: Known) -> Bool {
-  at = if side == :west { depth } else { length - 1 - depth }
-  any_covers(@suspected_faults, at) and known.west <= at < length - known.east
-}
 
 // Whether any metre is known of the fault that a crew strikes at `depth`.
 pub fn Mountain.is_tamed(self, side: Side, depth: Int, known: Known) -> Bool {

@@ -7,13 +7,13 @@ import ./game { Game }
 import ./heading { Heading, siding_loads }
 import ./hearing { Hammers, listen }
 import ./machines { Machine, Machines }
-import ./meeting { sides_are_opposite, true_separation }
+import ./meeting { sides_are_opposite, spec_separation }
 import ./mountain { Known, Mountain, Side, length }
 import ./passage { Fix }
 import ./units { Micrometres, decimetre, metre, nearest_decimetres }
 import ./walls { Walls }
 import ./water { flood_level, wading_level }
-import ./wording { announces_breakthrough, spelled_distance, spelled_offset }
+import ./wording { announces_breakthrough, spec_distance, spec_offset }
 
 const fault_warning = "The geologist suspects a fault in the unprobed rock just ahead."
 const passed_warning = "The sound comes through the side wall. THE CREWS HAVE PASSED EACH OTHER."
@@ -26,14 +26,14 @@ pub fn weekly(game: Game) -> List<Text> {
   claim any line in result { states_money(line, game) }
   claim warns_of_fault(result, :west) == game.nears_suspect_rock(:west)
   claim warns_of_fault(result, :east) == game.nears_suspect_rock(:east)
-  claim warns_of_roof(result, :west) == game.west.walls.is_overdue()
-  claim warns_of_roof(result, :east) == game.east.walls.is_overdue()
+  claim warns_of_roof(result, :west) == game.west.walls.spec_may_fall()
+  claim warns_of_roof(result, :east) == game.east.walls.spec_may_fall()
   claim tells_of_hammers(result, listen(game.west.passage.course, game.east.passage.course))
 
   // No crew is sent the wrong way, or told that it has passed when it hasn't.
   claim if not game.is_through() {
-    west_hears = true_separation(game.west.passage.course, game.east.passage.course)
-    east_hears = true_separation(game.east.passage.course, game.west.passage.course)
+    west_hears = spec_separation(game.west.passage.course, game.east.passage.course)
+    east_hears = spec_separation(game.east.passage.course, game.west.passage.course)
     (not hammers_say(result, west_hears_north) or east_hears < 0 < west_hears)
       and (not hammers_say(result, west_hears_south) or west_hears < 0 < east_hears)
   } by {
@@ -88,7 +88,7 @@ fn crew(game: Game, side: Side) -> List<Text> {
   claim every at in 1..result.size { result[at].starts_with(" ") }
   claim warns_of_fault(result, side) == game.nears_suspect_rock(side)
   claim not warns_at(result, 1)
-  claim (warns_at(result, 2) or warns_at(result, 3)) == game.heading(side).walls.is_overdue()
+  claim (warns_at(result, 2) or warns_at(result, 3)) == game.heading(side).walls.spec_may_fall()
 
   heading = game.heading(side)
   details = conditions(heading, game.mountain, game.known())
@@ -121,9 +121,9 @@ fn position(side: Side, fix: Fix) -> Text {
 fn conditions(heading: Heading, mountain: Mountain, known: Known) -> List<Text> {
   claim result.size > 0
   claim (result.get(1) == fault_warning)
-    == mountain.is_suspect_ahead(heading.side, heading.depth(), known)
+    == mountain.spec_calls_for_warning(heading.side, heading.depth(), known)
   claim every at, line in result { not says_may_fall(line, "Roof: ") or 1 <= at <= 2 }
-  claim (any line in result { says_may_fall(line, "Roof: ") }) == heading.walls.is_overdue()
+  claim (any line in result { says_may_fall(line, "Roof: ") }) == heading.walls.spec_may_fall()
 
   var lines: List<Text> = [digging(heading, mountain)]
   if ground_ahead(heading, mountain, known) is some(warning) { lines.push(warning) }
@@ -161,7 +161,8 @@ fn digging(heading: Heading, mountain: Mountain) -> Text {
 }
 
 fn ground_ahead(heading: Heading, mountain: Mountain, known: Known) -> Text? {
-  claim (result == fault_warning) == mountain.is_suspect_ahead(heading.side, heading.depth(), known)
+  claim (result == fault_warning)
+    == mountain.spec_calls_for_warning(heading.side, heading.depth(), known)
   spec probed = heading.probed_to - heading.depth()
   claim result == fault_warning
     or if probed > 0 { result == "Probed for {probed} m ahead." } else { result is none }
@@ -173,7 +174,7 @@ fn ground_ahead(heading: Heading, mountain: Mountain, known: Known) -> Text? {
 }
 
 fn roof(walls: Walls) -> Text? {
-  claim (result is some(line) and says_may_fall(line, "Roof: ")) == walls.is_overdue()
+  claim (result is some(line) and says_may_fall(line, "Roof: ")) == walls.spec_may_fall()
 
   if walls.has_fallen() {
     return "BLOCKED by a fall, which needs {wording.weeks(walls.fall_weeks)} of lining."
@@ -262,7 +263,7 @@ spec fn bounds_face(line: Str, heading: Heading) -> Bool {
   course = heading.passage.course
   along = heading.passage.fix.distance.stated()
   across = heading.passage.fix.offset.stated()
-  line == heading.side.title + "  " + spelled_distance(along) + " in, " + spelled_offset(across)
+  line == heading.side.title + "  " + spec_distance(along) + " in, " + spec_offset(across)
     and along.covers(course.size * 1_000_000)
     and across.covers(course.last() else 0)
 }
@@ -274,7 +275,7 @@ spec fn bounds_gap(line: Str, game: Game) -> Bool {
 
   (west, east) = (game.west.passage, game.east.passage)
   any left: Stated {
-    line == "Left to dig: " + spelled_distance(left) + "."
+    line == "Left to dig: " + spec_distance(left) + "."
       and left.covers((length - west.course.size - east.course.size) * 1_000_000)
       and left.margin * 100_000 < west.fix.distance.margin + east.fix.distance.margin + 150_000
   }
@@ -283,6 +284,6 @@ spec fn bounds_gap(line: Str, game: Game) -> Bool {
 spec fn states_money(line: Str, game: Game) -> Bool {
   opaque
 
-  (purse, rent) = (decimal_with_commas(game.purse), decimal_with_commas(game.owed()))
+  (purse, rent) = (decimal_with_commas(game.purse), decimal_with_commas(game.spec_rent()))
   line == "Purse: £" + purse + ". Rent: £" + rent + " a week."
 }

@@ -41,7 +41,7 @@ pub fn play(edit game: Game, orders: Orders, count: Count) -> Run {
   while weeks.size < count and game.outcome() is none and not weeks[weeks.size - 1].hires_ended {
     invariant follows_run(old game, game, orders, count)
     invariant is_news_between(old game, game, orders, weeks)
-    invariant weeks[weeks.size - 1].hires_ended or game.owed() == (old game).owed()
+    invariant weeks[weeks.size - 1].hires_ended or game.spec_rent() == (old game).spec_rent()
 
     if game.refusal(orders) is some(refused) { return Run { first_week, count, weeks, refused } }
 
@@ -68,8 +68,8 @@ spec fn calls_for_stop(game: Game, orders: Orders) -> Bool {
   (orders.west == :dig and game.nears_suspect_rock(:west))
     or (orders.east == :dig and game.nears_suspect_rock(:east))
     or ((orders.west == :dig or orders.east == :dig) and game.hears_hammers())
-    or (orders.west != :line and game.west.walls.is_overdue())
-    or (orders.east != :line and game.east.walls.is_overdue())
+    or (orders.west != :line and game.west.walls.spec_may_fall())
+    or (orders.east != :line and game.east.walls.spec_may_fall())
 }
 
 spec fn heeds_warnings(start: Game, orders: Orders, weeks: Int) -> Bool {
@@ -82,7 +82,7 @@ spec fn heeds_warnings(start: Game, orders: Orders, weeks: Int) -> Bool {
 pub spec fn follows_run(before: Game, after: Game, orders: Orders, count: Int) -> Bool {
   played = after.weeks_worked - before.weeks_worked
   1 <= played <= count
-    and after.purse == before.purse - played * before.owed()
+    and after.purse == before.purse - played * before.spec_rent()
     and after_weeks(before, orders, played) is some(expected)
     and identical(after, expected)
     and (played > 1 or keeps_rules(before.west, after.west, orders.west))

@@ -50,7 +50,7 @@ pub fn answer(edit game: Game, line: Str) -> Reply {
 
   // Only a week takes from the purse, and each takes the rent of what was on hire.
   claim game.purse
-    == old game.purse - (game.weeks_worked - old game.weeks_worked) * (old game).owed()
+    == old game.purse - (game.weeks_worked - old game.weeks_worked) * (old game).spec_rent()
 
   // Each crew gets its own order, and no other line does any work.
   claim if command.parse(line) returns :work(orders, count) and (old game).allows(orders) {

@@ -6,7 +6,7 @@ import ./meeting { Joint, miss, width }
 import ./mountain { Band, Stretch, length }
 import ./runs { Run }
 import ./units { decimetre, metre }
-import ./wording { announces_breakthrough, figure, spelled_offset, spelled_sideways }
+import ./wording { announces_breakthrough, spec_offset, spec_sideways, spec_tenths }
 
 const hires_ended = "The purse can't pay the rent. Every hire has ended."
 
@@ -78,12 +78,12 @@ pub fn news(news: News) -> List<Text> {
 spec fn gives_figures(line: Str, crew: Str, event: Event) -> Bool {
   match event {
     :found_passage(north) => {
-      place = "Its centre is " + spelled_sideways(north) + " of ours."
+      place = "Its centre is " + spec_sideways(north) + " of ours."
       line == crew + "A side hole finds the other passage! " + place
     }
     :surveyed(before, after) => {
-      found = "Surveyed. The face is " + spelled_offset(after.offset.stated())
-      line == crew + found + ". The doubt was ±" + figure(before.offset.stated().margin) + "."
+      found = "Surveyed. The face is " + spec_offset(after.offset.stated())
+      line == crew + found + ". The doubt was ±" + spec_tenths(before.offset.stated().margin) + "."
     }
     else => true
   }

@@ -16,7 +16,7 @@ pub fn Walls.new() -> Walls { Walls {} }
 
 pub fn Walls.expose(edit self, rock: Rock) {
   // No rock falls in the week that it's dug.
-  claim @is_overdue() == (old self).is_overdue()
+  claim @spec_may_fall() == (old self).spec_may_fall()
 
   if rock.stands is not none or rock.leaks > 0 { @bare.push(BareMetre { rock }) }
 }
@@ -30,24 +30,32 @@ pub spec fn Walls.bare_metres(self) -> Int { @bare.size }
 pub fn Walls.weak_metres(self) -> Int { @bare.count(metre => metre.rock.stands is not none) }
 
 // Barrels a week.
-pub fn Walls.inflow(self) -> Int { @bare.sum(metre => metre.rock.leaks) }
+pub fn Walls.inflow(self) -> Int {
+  claim result == @spec_inflow()
+
+  @bare.sum(metre => metre.rock.leaks)
+}
 
 // The same total for claims, where it can't overflow.
-pub spec fn Walls.leaks(self) -> Int { @bare.sum(metre => metre.rock.leaks) }
+pub spec fn Walls.spec_inflow(self) -> Int { @bare.sum(metre => metre.rock.leaks) }
 
 // How many more weeks the roof is sure to stand, or none if it always will.
 pub fn Walls.safe_weeks(self) -> Int? {
-  claim if not @has_fallen() { (result == 0) == @is_overdue() }
+  claim if not @has_fallen() { (result == 0) == @spec_may_fall() }
 
   @bare.filter_map(metre => metre.safe_weeks()).min()
 }
 
 fn BareMetre.safe_weeks(self) -> Int? { @rock.stands.map(weeks => max(weeks - @weeks_open, 0)) }
 
-pub fn Walls.may_fall(self) -> Bool { not @has_fallen() and @safe_weeks() == 0 }
+pub fn Walls.may_fall(self) -> Bool {
+  claim result == @spec_may_fall()
+
+  not @has_fallen() and @safe_weeks() == 0
+}
 
 // The roof is still up, and some weak rock has been bare for as long as it's sure to stand.
-pub spec fn Walls.is_overdue(self) -> Bool {
+pub spec fn Walls.spec_may_fall(self) -> Bool {
   opaque
 
   @fall_weeks == 0 and any metre in @bare {
@@ -58,7 +66,7 @@ pub spec fn Walls.is_overdue(self) -> Bool {
 // Lets a week go by, and returns whether the roof came down in it. It never does while a crew is
 // there to prop it.
 pub fn Walls.weather(edit self, edit rng: Rng, is_propped: Bool = false) -> Bool {
-  claim if result { not is_propped and (old self).is_overdue() }
+  claim if result { not is_propped and (old self).spec_may_fall() }
   claim @fall_weeks == if result { 3 } else { old @fall_weeks }
 
   falls = not is_propped and @may_fall() and rng.below(2) == 0

@@ -3,7 +3,7 @@ import ./estimate { Estimate, Stated }
 import ./units { Micrometres, decimetre }
 
 fn tenths(count: Int) -> Text {
-  claim result == figure(count)
+  claim result == spec_tenths(count)
 
   sign = if count < 0 { "-" } else { "" }
   "{sign}{count.abs() / 10}.{count.abs() % 10}"
@@ -13,7 +13,7 @@ fn tenths(count: Int) -> Text {
 pub fn metres(size: Micrometres) -> Text { "{tenths(size / decimetre)} m" }
 
 pub fn sideways(north: Micrometres) -> Text {
-  claim result == spelled_sideways(north)
+  claim result == spec_sideways(north)
 
   "{metres(north.abs())} {direction(north)}"
 }
@@ -25,13 +25,13 @@ fn direction(north: Int) -> Str {
 pub fn margin(estimate: Estimate) -> Text { "±{tenths(estimate.stated().margin)}" }
 
 pub fn distance(estimate: Estimate) -> Text {
-  claim result == spelled_distance(estimate.stated())
+  claim result == spec_distance(estimate.stated())
 
   "{tenths(estimate.stated().value)} m ({margin(estimate)})"
 }
 
 pub fn offset(estimate: Estimate) -> Text {
-  claim result == spelled_offset(estimate.stated())
+  claim result == spec_offset(estimate.stated())
 
   north = estimate.stated().value
   if north == 0 { return "on the line ({margin(estimate)})" }
@@ -48,27 +48,27 @@ pub fn barrels(count: Int) -> Text {
 pub fn pounds(amount: Int) -> Text { "£{amount.with_commas()}" }
 
 // What the claims expect a player to read.
-pub spec fn figure(count: Int) -> [u8] {
+pub spec fn spec_tenths(count: Int) -> [u8] {
   digits = signed_decimal(count.abs() / 10) + "." + signed_decimal(count.abs() % 10)
   if count < 0 { "-" + digits } else { digits }
 }
 
-pub spec fn spelled_sideways(north: Int) -> [u8] {
+pub spec fn spec_sideways(north: Int) -> [u8] {
   if north >= 0 {
-    figure(north / 100_000) + " m north"
+    spec_tenths(north / 100_000) + " m north"
   } else {
-    figure(-north / 100_000) + " m south"
+    spec_tenths(-north / 100_000) + " m south"
   }
 }
 
-pub spec fn spelled_distance(stated: Stated) -> [u8] {
-  figure(stated.value) + " m (±" + figure(stated.margin) + ")"
+pub spec fn spec_distance(stated: Stated) -> [u8] {
+  spec_tenths(stated.value) + " m (±" + spec_tenths(stated.margin) + ")"
 }
 
-pub spec fn spelled_offset(stated: Stated) -> [u8] {
-  doubt = " the line (±" + figure(stated.margin) + ")"
-  if stated.value > 0 { return figure(stated.value) + " m north of" + doubt }
-  if stated.value < 0 { return figure(-stated.value) + " m south of" + doubt }
+pub spec fn spec_offset(stated: Stated) -> [u8] {
+  doubt = " the line (±" + spec_tenths(stated.margin) + ")"
+  if stated.value > 0 { return spec_tenths(stated.value) + " m north of" + doubt }
+  if stated.value < 0 { return spec_tenths(-stated.value) + " m south of" + doubt }
   "on" + doubt
 }
 
