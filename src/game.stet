@@ -1,7 +1,8 @@
 // The contract: two headings, a deadline and a fee.
 import random
 import ./heading {
-  Event, Heading, Order, Refusal, keeps_rules, minutes_a_week, takes_delivery, works_a_week,
+  Event, Heading, Order, Refusal, does_its_work, minutes_a_week, obeys_delivery_rule,
+  stays_within_limits,
 }
 import ./hearing { listen }
 import ./machines { Machine, Status }
@@ -132,7 +133,8 @@ pub fn Game.refusal(self, orders: Orders) -> Refused? {
 // the east crew has nothing left to do.
 pub fn Game.play_week(edit self, orders: Orders) -> News {
   proved require @spec_rent() <= @purse
-  claim keeps_rules(old @west, @west, orders.west) and keeps_rules(old @east, @east, orders.east)
+  claim stays_within_limits(old @west, @west, orders.west)
+    and stays_within_limits(old @east, @east, orders.east)
   claim if fails { identical(self, old self) }
 
   // A legal pair of orders is always accepted, and takes one week.
@@ -140,11 +142,11 @@ pub fn Game.play_week(edit self, orders: Orders) -> News {
   claim if succeeds { @weeks_worked == old @weeks_worked + 1 }
   claim if succeeds { @purse == old @purse - (old self).spec_rent() }
   claim if succeeds {
-    works_a_week(old @west, @west, orders.west, result.west, @mountain, old @east.passage.course)
+    does_its_work(old @west, @west, orders.west, result.west, @mountain, old @east.passage.course)
   }
 
   claim if succeeds and not spec_touch(@west.passage.course, old @east.passage.course) {
-    works_a_week(old @east, @east, orders.east, result.east, @mountain, @west.passage.course)
+    does_its_work(old @east, @east, orders.east, result.east, @mountain, @west.passage.course)
   }
 
   claim if succeeds and spec_touch(@west.passage.course, old @east.passage.course) {
@@ -159,8 +161,8 @@ pub fn Game.play_week(edit self, orders: Orders) -> News {
 
   claim if succeeds and result.hires_ended { @spec_rent() == 0 }
   claim if succeeds and not result.hires_ended {
-    takes_delivery(old @west, @west, old @east.passage.course)
-      and takes_delivery(old @east, @east, @west.passage.course)
+    obeys_delivery_rule(old @west, @west, old @east.passage.course)
+      and obeys_delivery_rule(old @east, @east, @west.passage.course)
   }
 
   claim if succeeds and result.west.has(:burst) {

@@ -178,9 +178,9 @@ pub fn Heading.work(
   other: [Micrometres],
 ) -> List<Event> {
   proved require @refusal(order) is none
-  claim keeps_rules(old self, self, order)
-  claim works_a_week(old self, self, order, result, mountain, other)
-  claim takes_delivery(old self, self, other)
+  claim stays_within_limits(old self, self, order)
+  claim does_its_work(old self, self, order, result, mountain, other)
+  claim obeys_delivery_rule(old self, self, other)
   claim @machines.spec_rent() == (old @machines).spec_rent()
   claim if result.has(:roof_fell) { order != :line and (old @walls).spec_may_fall() }
   claim if result.has(:burst) { order == :dig }
@@ -209,123 +209,6 @@ pub fn Heading.work(
   events
 }
 
-// What any week may do to a heading.
-pub spec fn keeps_rules(before: Heading, after: Heading, order: Order) -> Bool {
-  continues(after.passage.course, before.passage.course)
-    and (order == :dig or after.passage.course == before.passage.course)
-    and (order is :dig | :survey or after.passage.fix == before.passage.fix)
-    and after.passage.aim == before.passage.aim
-    and 0 <= after.hauled - before.hauled <= before.haulage()
-    and (not before.spec_is_blocked()
-      or (after.passage.course == before.passage.course and after.hauled == before.hauled))
-}
-
-// What a week has to do to a heading, if its crew works.
-pub spec fn works_a_week(
-  before: Heading,
-  after: Heading,
-  order: Order,
-  news: [Event],
-  mountain: Mountain,
-  other: [Micrometres],
-) -> Bool {
-  is_through = spec_touch(after.passage.course, other)
-  stops_at_first_touch(after.passage.course, before.passage.course, other)
-    and (order != :dig or digs_a_week(before, after, news, is_through))
-    and (order != :dig or keeps_pace(before, after, news, mountain, is_through))
-    and (order == :survey or shakes_sights(before, after))
-    and (order != :survey or surveys(before.passage.fix, after.passage.fix, news))
-    and finds_passage(before, order, news, other)
-    and blocks_rails(before, after, order, news)
-    and (order == :line or opens_leaks(before, after, mountain))
-    and (is_through or not after.is_downhill or gathers_water(before, after, order, news))
-}
-
-// A week's digging makes 16 to 60 m, unless a breakthrough, a burst or daylight cuts it short. The
-// news gives the metres made.
-spec fn digs_a_week(before: Heading, after: Heading, news: [Event], is_through: Bool) -> Bool {
-  metres = after.passage.course.size - before.passage.course.size
-  is_cut_short =
-    is_through or (news.has(:burst) and metres > 0) or after.passage.course.size == length
-  (metres >= 16 or is_cut_short)
-    and metres <= 60
-    and news.first() is some(:dug(told))
-    and told == metres
-}
-
-// A crew begins another metre exactly while it has time left, unless something stops it. It works
-// at the drills' pace only if they were delivered before the week began.
-spec fn keeps_pace(
-  before: Heading,
-  after: Heading,
-  news: [Event],
-  mountain: Mountain,
-  is_through: Bool,
-) -> Bool {
-  depth = after.passage.course.size
-  week = if before.water >= 100 { 5760 } else { 8640 }
-  is_stopped = is_through or news.has(:burst) or news.has(:siding_filled) or depth == length
-  minutes_to_reach(depth - 1, before, mountain) < week
-    and (is_stopped or minutes_to_reach(depth, before, mountain) >= week)
-}
-
-spec fn minutes_to_reach(depth: Int, from: Heading, mountain: Mountain) -> Int {
-  has_drills = from.machines.drills == :delivered
-  range_list(from.passage.course.size, depth)
-    .sum(at => mountain.minutes_at(from.side, at, has_drills))
-}
-
-// Each metre adds to the doubt about direction, and twice as much with delivered drills.
-spec fn shakes_sights(before: Heading, after: Heading) -> Bool {
-  by_hand = 90 * (after.passage.course.size - before.passage.course.size)
-  added = after.passage.direction_doubt() - before.passage.direction_doubt()
-  added == if before.machines.drills == :delivered { 2 * by_hand } else { by_hand }
-}
-
-spec fn surveys(before: Fix, after: Fix, news: [Event]) -> Bool {
-  after.improves_on(before) and news.has(:surveyed(before, after))
-}
-
-// A probe finds the other passage exactly when the faces are level or past, and says where it is.
-spec fn finds_passage(before: Heading, order: Order, news: [Event], other: [Micrometres]) -> Bool {
-  course = before.passage.course
-  is_found = any event in news { event is :found_passage(_) }
-  is_found == (order == :probe and course.size + other.size >= length) and every event in news {
-    if event is :found_passage(north) { north == spec_separation(course, other) }
-  }
-}
-
-// A fall begins exactly when the news tells of one, and only three weeks of lining clear it.
-spec fn blocks_rails(before: Heading, after: Heading, order: Order, news: [Event]) -> Bool {
-  left = max(before.walls.fall_weeks - (if order == :line { 1 } else { 0 }), 0)
-  after.walls.fall_weeks == if news.has(:roof_fell) or news.has(:burst) { 3 } else { left }
-}
-
-// Each new metre leaks as its rock does, and the old leaks go on.
-spec fn opens_leaks(before: Heading, after: Heading, mountain: Mountain) -> Bool {
-  dug = range_list(before.passage.course.size, after.passage.course.size)
-  opened = dug.sum(depth => mountain.leaks_at(before.side, depth))
-  after.walls.spec_inflow() == before.walls.spec_inflow() + opened
-}
-
-// All that leaks or bursts in stays at the face, but for what the pumps lift.
-spec fn gathers_water(before: Heading, after: Heading, order: Order, news: [Event]) -> Bool {
-  inrush = if news.has(:burst) { 300 } else { 0 }
-  by_hand = if order == :pump { 400 } else { 40 }
-  lifted = if before.machines.pumps == :delivered { by_hand + 120 } else { by_hand }
-  after.water == max(before.water + after.walls.spec_inflow() + inrush - lifted, 0)
-}
-
-// Machines arrive exactly when a week ends with the rails clear, and without this crew's
-// breakthrough.
-pub spec fn takes_delivery(before: Heading, after: Heading, other: [Micrometres]) -> Bool {
-  if not after.spec_is_blocked() and not spec_touch(after.passage.course, other) {
-    after.machines.have_arrived(before.machines)
-  } else {
-    after.machines == before.machines
-  }
-}
-
 // The wagons run whatever the order is. Returns how many more loads they could take this week.
 fn Heading.clear_siding(edit self) -> Int {
   wagons = @haulage()
@@ -345,11 +228,11 @@ fn Heading.dig(
   require spare_wagons >= 0
   proved require spare_wagons + siding_loads - @rubble >= 16
   claim 0 <= @hauled - old @hauled <= spare_wagons
-  claim digs_a_week(old self, self, result, spec_touch(@passage.course, other))
-  claim keeps_pace(old self, self, result, mountain, spec_touch(@passage.course, other))
-  claim shakes_sights(old self, self)
-  claim opens_leaks(old self, self, mountain)
-  claim blocks_rails(old self, self, :dig, result)
+  claim obeys_distance_rule(old self, self, result, spec_touch(@passage.course, other))
+  claim obeys_pace_rule(old self, self, result, mountain, spec_touch(@passage.course, other))
+  claim obeys_doubt_rule(old self, self)
+  claim obeys_leak_rule(old self, self, mountain)
+  claim obeys_fall_rule(old self, self, :dig, result)
   claim every event in result { event is not :found_passage(_) | :roof_fell }
   claim if @walls.spec_may_fall() { (old @walls).spec_may_fall() }
   claim stops_at_first_touch(@passage.course, old @passage.course, other)
@@ -455,4 +338,136 @@ fn Heading.take_delivery(edit self) -> Event? {
   if @is_blocked() { return none }
   arrivals = @machines.deliver()
   if arrivals.is_empty() { none } else { :delivered(arrivals) }
+}
+
+// The rest of this file is for the claims, and gives the rules of a week. README.md says why their
+// numbers are written out.
+
+// The limits on any week, such as that no tunnel moves. A crew that does nothing keeps them all, so
+// they also hold if the orders are refused, or the other crew breaks through first.
+pub spec fn stays_within_limits(before: Heading, after: Heading, order: Order) -> Bool {
+  continues(after.passage.course, before.passage.course)
+    and (order == :dig or after.passage.course == before.passage.course)
+    and (order is :dig | :survey or after.passage.fix == before.passage.fix)
+    and after.passage.aim == before.passage.aim
+    and 0 <= after.hauled - before.hauled <= before.haulage()
+    and (not before.spec_is_blocked()
+      or (after.passage.course == before.passage.course and after.hauled == before.hauled))
+}
+
+// What a week has to achieve and report, if this crew works in it.
+pub spec fn does_its_work(
+  before: Heading,
+  after: Heading,
+  order: Order,
+  news: [Event],
+  mountain: Mountain,
+  other: [Micrometres],
+) -> Bool {
+  is_through = spec_touch(after.passage.course, other)
+  stops_at_first_touch(after.passage.course, before.passage.course, other)
+    and (order != :dig or obeys_distance_rule(before, after, news, is_through))
+    and (order != :dig or obeys_pace_rule(before, after, news, mountain, is_through))
+    and (order == :survey or obeys_doubt_rule(before, after))
+    and (order != :survey or obeys_survey_rule(before.passage.fix, after.passage.fix, news))
+    and obeys_side_probe_rule(before, order, news, other)
+    and obeys_fall_rule(before, after, order, news)
+    and (order == :line or obeys_leak_rule(before, after, mountain))
+    and (is_through or not after.is_downhill or obeys_water_rule(before, after, order, news))
+}
+
+// A week's digging makes 16 to 60 m, unless a breakthrough, a burst or daylight cuts it short. The
+// news gives the metres made.
+spec fn obeys_distance_rule(
+  before: Heading,
+  after: Heading,
+  news: [Event],
+  is_through: Bool,
+) -> Bool {
+  metres = after.passage.course.size - before.passage.course.size
+  is_cut_short =
+    is_through or (news.has(:burst) and metres > 0) or after.passage.course.size == length
+  (metres >= 16 or is_cut_short)
+    and metres <= 60
+    and news.first() is some(:dug(told))
+    and told == metres
+}
+
+// A crew begins another metre exactly while it has time left, unless something stops it. It works
+// at the drills' pace only if they were delivered before the week began.
+spec fn obeys_pace_rule(
+  before: Heading,
+  after: Heading,
+  news: [Event],
+  mountain: Mountain,
+  is_through: Bool,
+) -> Bool {
+  depth = after.passage.course.size
+  week = if before.water >= 100 { 5760 } else { 8640 }
+  is_stopped = is_through or news.has(:burst) or news.has(:siding_filled) or depth == length
+  minutes_to_reach(depth - 1, before, mountain) < week
+    and (is_stopped or minutes_to_reach(depth, before, mountain) >= week)
+}
+
+spec fn minutes_to_reach(depth: Int, from: Heading, mountain: Mountain) -> Int {
+  has_drills = from.machines.drills == :delivered
+  range_list(from.passage.course.size, depth)
+    .sum(at => mountain.minutes_at(from.side, at, has_drills))
+}
+
+// Each metre adds to the doubt about direction, and twice as much with delivered drills.
+spec fn obeys_doubt_rule(before: Heading, after: Heading) -> Bool {
+  by_hand = 90 * (after.passage.course.size - before.passage.course.size)
+  added = after.passage.direction_doubt() - before.passage.direction_doubt()
+  added == if before.machines.drills == :delivered { 2 * by_hand } else { by_hand }
+}
+
+// A survey narrows the bounds, and the news gives them before and after.
+spec fn obeys_survey_rule(before: Fix, after: Fix, news: [Event]) -> Bool {
+  after.improves_on(before) and news.has(:surveyed(before, after))
+}
+
+// A probe finds the other passage exactly when the faces are level or past, and says where it is.
+spec fn obeys_side_probe_rule(
+  before: Heading,
+  order: Order,
+  news: [Event],
+  other: [Micrometres],
+) -> Bool {
+  course = before.passage.course
+  is_found = any event in news { event is :found_passage(_) }
+  is_found == (order == :probe and course.size + other.size >= length) and every event in news {
+    if event is :found_passage(north) { north == spec_separation(course, other) }
+  }
+}
+
+// A fall begins exactly when the news tells of one, and only three weeks of lining clear it.
+spec fn obeys_fall_rule(before: Heading, after: Heading, order: Order, news: [Event]) -> Bool {
+  left = max(before.walls.fall_weeks - (if order == :line { 1 } else { 0 }), 0)
+  after.walls.fall_weeks == if news.has(:roof_fell) or news.has(:burst) { 3 } else { left }
+}
+
+// Each new metre leaks as its rock does, and the old leaks go on.
+spec fn obeys_leak_rule(before: Heading, after: Heading, mountain: Mountain) -> Bool {
+  dug = range_list(before.passage.course.size, after.passage.course.size)
+  opened = dug.sum(depth => mountain.leaks_at(before.side, depth))
+  after.walls.spec_inflow() == before.walls.spec_inflow() + opened
+}
+
+// All that leaks or bursts in stays at the face, but for what the pumps lift.
+spec fn obeys_water_rule(before: Heading, after: Heading, order: Order, news: [Event]) -> Bool {
+  inrush = if news.has(:burst) { 300 } else { 0 }
+  by_hand = if order == :pump { 400 } else { 40 }
+  lifted = if before.machines.pumps == :delivered { by_hand + 120 } else { by_hand }
+  after.water == max(before.water + after.walls.spec_inflow() + inrush - lifted, 0)
+}
+
+// Machines arrive exactly when a week ends with the rails clear, and without this crew's
+// breakthrough.
+pub spec fn obeys_delivery_rule(before: Heading, after: Heading, other: [Micrometres]) -> Bool {
+  if not after.spec_is_blocked() and not spec_touch(after.passage.course, other) {
+    after.machines.have_arrived(before.machines)
+  } else {
+    after.machines == before.machines
+  }
 }

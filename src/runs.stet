@@ -1,6 +1,6 @@
 // A run: one pair of orders, carried out week after week.
 import ./game { Game, News, Orders, Refused }
-import ./heading { Event, Order, keeps_rules }
+import ./heading { Event, Order, stays_within_limits }
 import ./hearing { listen }
 import ./mountain { Side }
 
@@ -85,8 +85,8 @@ pub spec fn follows_run(before: Game, after: Game, orders: Orders, count: Int) -
     and after.purse == before.purse - played * before.spec_rent()
     and after_weeks(before, orders, played) is some(expected)
     and identical(after, expected)
-    and (played > 1 or keeps_rules(before.west, after.west, orders.west))
-    and (played > 1 or keeps_rules(before.east, after.east, orders.east))
+    and (played > 1 or stays_within_limits(before.west, after.west, orders.west))
+    and (played > 1 or stays_within_limits(before.east, after.east, orders.east))
 }
 
 pub spec fn is_news_between(before: Game, after: Game, orders: Orders, weeks: [News]) -> Bool {
