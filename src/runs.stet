@@ -20,21 +20,26 @@ pub fn play(edit game: Game, orders: Orders, count: Count) -> Run {
   claim if fails { identical(game, old game) }
   claim if succeeds { follows_run(old game, game, orders, count) }
   claim if succeeds { is_news_between(old game, game, orders, result.weeks) }
-  claim if succeeds { stops_in_time(result.weeks) }
-  claim if succeeds { heeds_hammers(old game, orders, result.weeks.size) }
   claim if succeeds {
     result.first_week == old game.weeks_worked + 1 and result.count == count
   }
 
-  // It stops early only for one of these reasons.
+  // The rule for stopping. While the game goes on, a run stops short only for one of these three
+  // reasons. It never plays on past one, and `follows_run` says that of a refusal.
   claim if succeeds and result.weeks.size < count and game.goes_on() {
     not game.allows(orders)
       or result.weeks[result.weeks.size - 1].hires_ended
-      or calls_for_stop(game, orders)
+      or spec_has_warning(game, orders)
   }
 
-  // And it never goes on past a warning, even one that would have come to nothing.
-  claim if succeeds { heeds_warnings(old game, orders, result.weeks.size) }
+  claim if succeeds { stops_when_hires_end(result.weeks) }
+  claim if succeeds { stops_at_every_warning(old game, orders, result.weeks.size) }
+
+  // The harms that must never happen. They're worded without that rule, so that a gap in it shows.
+  claim if succeeds { no_unwarned_cave_in(result.weeks) }
+  claim if succeeds {
+    no_unwarned_digging_in_earshot(old game, orders, result.weeks.size)
+  }
 
   first_week = game.weeks_worked + 1
   var weeks: List<News> = [game.play_week(orders)]
@@ -43,9 +48,12 @@ pub fn play(edit game: Game, orders: Orders, count: Count) -> Run {
     invariant is_news_between(old game, game, orders, weeks)
     invariant weeks[weeks.size - 1].hires_ended or game.spec_rent() == (old game).spec_rent()
 
+    // The prover can find this one, but only after a long search.
+    invariant no_unwarned_digging_in_earshot(old game, orders, weeks.size)
+
     if game.refusal(orders) is some(refused) { return Run { first_week, count, weeks, refused } }
 
-    if is_warned(game, :west, orders.west) or is_warned(game, :east, orders.east) { break }
+    if has_warning(game, orders) { break }
 
     weeks.push(game.play_week(orders))
   }
@@ -53,18 +61,31 @@ pub fn play(edit game: Game, orders: Orders, count: Count) -> Run {
   Run { first_week, count, weeks }
 }
 
-// Whether the player has to see this week's report before the crew carries out its order. It goes
-// by what the report says and not by what would happen, or a stop would give a secret away.
-fn is_warned(game: Game, side: Side, order: Order) -> Bool {
-  heading = game.heading(side)
-  if order != :line and heading.walls.may_fall() { return true }
-  if order != :dig { return false }
-  game.mountain.calls_for_warning(side, heading.depth(), game.known())
-    or listen(game.west.passage.course, game.east.passage.course) is not none
+// Whether the player has to see this week's report before these orders are carried out. It goes by
+// what the report says and not by what would happen, or a stop would give a secret away.
+fn has_warning(game: Game, orders: Orders) -> Bool {
+  claim result == spec_has_warning(game, orders)
+
+  is_crew_warned(game, :west, orders.west)
+    or is_crew_warned(game, :east, orders.east)
+    or is_digging_in_earshot(game, orders)
 }
 
+fn is_crew_warned(game: Game, side: Side, order: Order) -> Bool {
+  heading = game.heading(side)
+  if order != :line and heading.walls.may_fall() { return true }
+  order == :dig and game.mountain.calls_for_warning(side, heading.depth(), game.known())
+}
+
+fn is_digging_in_earshot(game: Game, orders: Orders) -> Bool {
+  (orders.west == :dig or orders.east == :dig)
+    and listen(game.west.passage.course, game.east.passage.course) is not none
+}
+
+// The rest of this file is for the claims.
+
 // The report has a warning that bears on these orders. `report.weekly` claims that it prints each.
-spec fn calls_for_stop(game: Game, orders: Orders) -> Bool {
+spec fn spec_has_warning(game: Game, orders: Orders) -> Bool {
   (orders.west == :dig and game.nears_suspect_rock(:west))
     or (orders.east == :dig and game.nears_suspect_rock(:east))
     or ((orders.west == :dig or orders.east == :dig) and game.hears_hammers())
@@ -72,11 +93,35 @@ spec fn calls_for_stop(game: Game, orders: Orders) -> Bool {
     or (orders.east != :line and game.east.walls.spec_may_fall())
 }
 
-spec fn heeds_warnings(start: Game, orders: Orders, weeks: Int) -> Bool {
+// Only the first week is played under a warning, even one that would have come to nothing.
+spec fn stops_at_every_warning(start: Game, orders: Orders, weeks: Int) -> Bool {
   every at in 1..weeks {
-    after_weeks(start, orders, at) is some(game) and not calls_for_stop(game, orders)
+    after_weeks(start, orders, at) is some(game) and not spec_has_warning(game, orders)
   }
 }
+
+pub spec fn stops_when_hires_end(weeks: [News]) -> Bool {
+  every at in 1..weeks.size { not weeks[at - 1].hires_ended }
+}
+
+// A fault can burst or a roof fall only in the first week, whose report the player has seen.
+pub spec fn no_unwarned_cave_in(weeks: [News]) -> Bool {
+  every at in 1..weeks.size { not (caves_in(weeks[at].west) or caves_in(weeks[at].east)) }
+}
+
+spec fn caves_in(events: [Event]) -> Bool { events.has(:burst) or events.has(:roof_fell) }
+
+// A passage grows within earshot of the other only in the first of these weeks, whose report the
+// player has seen.
+pub spec fn no_unwarned_digging_in_earshot(start: Game, orders: Orders, weeks: Int) -> Bool {
+  every at in 1..weeks {
+    after_weeks(start, orders, at) is some(before)
+      and after_weeks(start, orders, at + 1) is some(after)
+      and (not before.hears_hammers() or depths(after) == depths(before))
+  }
+}
+
+spec fn depths(game: Game) -> (Int, Int) { (game.west.depth(), game.east.depth()) }
 
 // From 1 to `count` weeks have passed, just as if these orders had been given for each.
 pub spec fn follows_run(before: Game, after: Game, orders: Orders, count: Int) -> Bool {
@@ -97,28 +142,6 @@ pub spec fn is_news_between(before: Game, after: Game, orders: Orders, weeks: [N
       and news == expected
   }
 }
-
-// No week follows the end of every hire. A fault can burst or a roof fall only in the first, whose
-// report the player has seen.
-pub spec fn stops_in_time(weeks: [News]) -> Bool {
-  every at in 1..weeks.size {
-    not (weeks[at - 1].hires_ended or caves_in(weeks[at].west) or caves_in(weeks[at].east))
-  }
-}
-
-spec fn caves_in(events: [Event]) -> Bool { events.has(:burst) or events.has(:roof_fell) }
-
-// A passage grows within earshot of the other only in the first of these weeks, whose report the
-// player has seen.
-pub spec fn heeds_hammers(start: Game, orders: Orders, weeks: Int) -> Bool {
-  every at in 1..weeks {
-    after_weeks(start, orders, at) is some(before)
-      and after_weeks(start, orders, at + 1) is some(after)
-      and (not before.hears_hammers() or depths(after) == depths(before))
-  }
-}
-
-spec fn depths(game: Game) -> (Int, Int) { (game.west.depth(), game.east.depth()) }
 
 // It's none if one of those weeks is refused, or comes after the game has ended.
 spec fn after_weeks(start: Game, orders: Orders, weeks: Int) -> Game? {

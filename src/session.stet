@@ -5,7 +5,10 @@ import ./game { Game, Orders }
 import ./machines { Machine }
 import ./mountain { Side }
 import ./report
-import ./runs { Count, follows_run, heeds_hammers, is_news_between, stops_in_time }
+import ./runs {
+  Count, follows_run, is_news_between, no_unwarned_digging_in_earshot, no_unwarned_cave_in,
+  stops_when_hires_end,
+}
 import ./story
 import ./wording { announces_breakthrough }
 
@@ -38,14 +41,15 @@ pub fn answer(edit game: Game, line: Str) -> Reply {
   claim if command.parse(line) returns :work(orders, _) and (old game).allows(orders) {
     any runs.play(_, _, _) returned run {
       is_news_between(old game, game, orders, run.weeks)
-        and stops_in_time(run.weeks)
+        and stops_when_hires_end(run.weeks)
+        and no_unwarned_cave_in(run.weeks)
         and begins_with(result.lines, story.run_news(run))
     }
   }
 
   // No crew digs in a week whose report tells of hammers, unless that report was printed.
   claim if command.parse(line) returns :work(orders, _) {
-    heeds_hammers(old game, orders, game.weeks_worked - old game.weeks_worked)
+    no_unwarned_digging_in_earshot(old game, orders, game.weeks_worked - old game.weeks_worked)
   }
 
   // Only a week takes from the purse, and each takes the rent of what was on hire.
