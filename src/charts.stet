@@ -10,6 +10,8 @@ const max_rows = 12
 
 // The rock that the crews have dug or probed, with a mark at each face.
 pub fn section(game: Game) -> Text {
+  claim result.starts_with(" ")
+
   var marks = List.filled_by(columns, column => known_rock(game, middle(column)))
   west = column_at(game.west.depth() - 1)
   east = column_at(length - game.east.depth())

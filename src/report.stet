@@ -1,5 +1,6 @@
-// The report that opens each week. It gives only what the crews could know.
-part secrets
+// The report that opens each week. It gives only what the crews could know. The terms
+// that its claims use are defined in report_proof.stet.
+part report_proof, secrets
 
 import ./charts
 import ./estimate { Estimate, Stated }
@@ -20,88 +21,37 @@ const passed_warning = "The sound comes through the side wall. THE CREWS HAVE PA
 
 pub fn weekly(game: Game) -> List<Text> {
   claim not announces_breakthrough(result)
-  claim any line in result { bounds_face(line, game.west) }
-  claim any line in result { bounds_face(line, game.east) }
-  claim any line in result { bounds_gap(line, game) }
-  claim any line in result { states_money(line, game) }
-  claim warns_of_fault(result, :west) == game.nears_suspect_rock(:west)
-  claim warns_of_fault(result, :east) == game.nears_suspect_rock(:east)
-  claim warns_of_roof(result, :west) == game.west.walls.spec_may_fall()
-  claim warns_of_roof(result, :east) == game.east.walls.spec_may_fall()
-  claim tells_of_hammers(result, listen(game.west.passage.course, game.east.passage.course))
+  claim is_true_report(result, game)
 
-  // No crew is sent the wrong way, or told that it has passed when it hasn't.
-  claim if not game.is_through() {
-    west_hears = spec_separation(game.west.passage.course, game.east.passage.course)
-    east_hears = spec_separation(game.east.passage.course, game.west.passage.course)
-    (not hammers_say(result, west_hears_north) or east_hears < 0 < west_hears)
-      and (not hammers_say(result, west_hears_south) or west_hears < 0 < east_hears)
-  } by {
-    sides_are_opposite(game.west.passage.course, game.east.passage.course)
-  }
-
-  claim if result.has(passed_warning) { game.west.depth() + game.east.depth() > length }
-
-  var lines: List<Text> = ["", "== Week {game.weeks_worked + 1} of {game.deadline} =="]
-  lines.push(charts.section(game))
-  lines.append(crew(game, :west))
-  lines.append(crew(game, :east))
-  lines.push(gap(game))
-  lines.push(money(game))
-  prove not hammers_say(lines, "") and not lines.has(passed_warning)
-  if listen(game.west.passage.course, game.east.passage.course) is some(heard) {
-    lines.append(hammers(heard))
-  }
-
-  lines + ["Orders for west and east?"]
+  (top, west, east) = (banner(game), crew(game, :west), crew(game, :east))
+  end = summary(game, listen(game.west.passage.course, game.east.passage.course))
+  proof parts_make_true_report(top, west, east, end, game)
+  top + west + east + end
 }
 
-// The warning comes two lines below the crew's name.
-spec fn warns_of_fault(lines: [Text], side: Side) -> Bool {
-  any at in 0..lines.size - 2 {
-    lines[at].starts_with(side.title) and lines[at + 2] == "      {fault_warning}"
-  }
-}
+fn banner(game: Game) -> List<Text> {
+  claim is_banner(result)
 
-// The warning comes two or three lines below the crew's name.
-spec fn warns_of_roof(lines: [Text], side: Side) -> Bool {
-  any at in 0..lines.size {
-    lines[at].starts_with(side.title) and (warns_at(lines, at + 2) or warns_at(lines, at + 3))
-  }
-}
-
-spec fn warns_at(lines: [Text], at: Int) -> Bool {
-  0 <= at < lines.size and says_may_fall(lines[at], "      Roof: ")
-}
-
-spec fn says_may_fall(line: Str, start: Str) -> Bool {
-  opaque
-
-  claim if result { line.starts_with(start) }
-
-  line.starts_with(start) and line.ends_with("IT MAY FALL THIS WEEK.")
+  ["", "== Week {game.weeks_worked + 1} of {game.deadline} ==", charts.section(game)]
 }
 
 fn crew(game: Game, side: Side) -> List<Text> {
-  claim result.size >= 2 and result[0].starts_with(side.title)
-  claim bounds_face(result[0], game.heading(side))
-  claim every at in 1..result.size { result[at].starts_with(" ") }
-  claim warns_of_fault(result, side) == game.nears_suspect_rock(side)
-  claim not warns_at(result, 1)
-  claim (warns_at(result, 2) or warns_at(result, 3)) == game.heading(side).walls.spec_may_fall()
+  claim is_true_paragraph(result, game, side)
 
   heading = game.heading(side)
   details = conditions(heading, game.mountain, game.known())
   lines = paragraph(position(side, heading.passage.fix), details)
+  proof details_give_warnings(lines, details, side)
+  lines
+}
 
-  // Only the first line names the crew, so the warning can only be its second detail.
-  prove every at in 1..lines.size { not lines[at].starts_with(side.title) }
+// What concerns both crews.
+fn summary(game: Game, heard: Hammers?) -> List<Text> {
+  claim is_true_summary(result, game, heard)
 
-  // That detail is the line that `warns_of_fault` reads.
-  prove warns_of_fault(lines, side) == (details.get(1) == fault_warning)
-
-  // And `conditions` says when it's the warning.
-  prove (details.get(1) == fault_warning) == game.nears_suspect_rock(side)
+  var lines: List<Text> = [gap(game), money(game)]
+  if heard is some(sound) { lines.append(hammers(sound)) }
+  lines.push("Orders for west and east?")
   lines
 }
 
@@ -120,10 +70,13 @@ fn position(side: Side, fix: Fix) -> Text {
 
 fn conditions(heading: Heading, mountain: Mountain, known: Known) -> List<Text> {
   claim result.size > 0
-  claim (result.get(1) == fault_warning)
+  claim result.has(fault_warning)
     == mountain.spec_calls_for_warning(heading.side, heading.depth(), known)
-  claim every at, line in result { not says_may_fall(line, "Roof: ") or 1 <= at <= 2 }
   claim (any line in result { says_may_fall(line, "Roof: ") }) == heading.walls.spec_may_fall()
+
+  // The order matters to the player: both warnings come straight after the line on the rock.
+  claim every at, line in result { line != fault_warning or at == 1 }
+  claim every at, line in result { not says_may_fall(line, "Roof: ") or 1 <= at <= 2 }
 
   var lines: List<Text> = [digging(heading, mountain)]
   if ground_ahead(heading, mountain, known) is some(warning) { lines.push(warning) }
@@ -239,51 +192,4 @@ fn hammers(heard: Hammers) -> List<Text> {
   sound = "HAMMERS, {heard.loudness.name}. {direction}"
   if not heard.have_passed { return [sound] }
   [sound, passed_warning]
-}
-
-// The rest of this file is for the claims, and says what a report's lines mean.
-const west_hears_north = "West hears them to the north, East to the south."
-const west_hears_south = "West hears them to the south, East to the north."
-
-spec fn tells_of_hammers(lines: [Text], heard: Hammers?) -> Bool {
-  hammers_say(lines, "") == (heard is not none)
-    and hammers_say(lines, west_hears_north) == (heard?.bearing == :north)
-    and hammers_say(lines, west_hears_south) == (heard?.bearing == :south)
-    and lines.has(passed_warning) == (heard?.have_passed == true)
-}
-
-spec fn hammers_say(lines: [Text], ending: Str) -> Bool {
-  any line in lines { line.starts_with("HAMMERS") and line.ends_with(ending) }
-}
-
-// The line gives the books' figures for a face, and the real face is within them.
-spec fn bounds_face(line: Str, heading: Heading) -> Bool {
-  opaque
-
-  course = heading.passage.course
-  along = heading.passage.fix.distance.stated()
-  across = heading.passage.fix.offset.stated()
-  line == heading.side.title + "  " + spec_distance(along) + " in, " + spec_offset(across)
-    and along.covers(course.size * 1_000_000)
-    and across.covers(course.last() else 0)
-}
-
-// The rock that's really left is within the line's bounds. Apart from rounding, those are no wider
-// than the two crews' together.
-spec fn bounds_gap(line: Str, game: Game) -> Bool {
-  opaque
-
-  (west, east) = (game.west.passage, game.east.passage)
-  any left: Stated {
-    line == "Left to dig: " + spec_distance(left) + "."
-      and left.covers((length - west.course.size - east.course.size) * 1_000_000)
-      and left.margin * 100_000 < west.fix.distance.margin + east.fix.distance.margin + 150_000
-  }
-}
-
-spec fn states_money(line: Str, game: Game) -> Bool {
-  opaque
-
-  (purse, rent) = (decimal_with_commas(game.purse), decimal_with_commas(game.spec_rent()))
-  line == "Purse: £" + purse + ". Rent: £" + rent + " a week."
 }

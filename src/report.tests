@@ -5,7 +5,7 @@ import ./haphazard { hire_haphazardly }
 import ./heading { Order }
 import ./samples { game_near_breakthrough }
 import ./session { answer }
-import ./transcript { position_of, read_figure, read_offset, type_lines }
+import ./transcript { conditions_of, position_of, read_figure, read_offset, type_lines }
 
 test "no fault bursts and no roof falls without a warning in that week's report" {
   player = Engineer { probes: false, lines: false, hires: each(false, true) }
@@ -46,6 +46,13 @@ test "mountain 7 plays as the README shows" {
     Purse: £2,000. Rent: £0 a week.
     Orders for west and east?
     """
+}
+
+test "a crew's lines come in order: rock, ground ahead, roof, water, aim and machines" {
+  var game = Game(78)
+  printed = type_lines(edit game, "d 4, d, d, steer west 1 north, hire w p, report")
+  expect conditions_of(printed, :west).map(line => "{line.cut(' ').0}")
+    == ["In", "The", "BLOCKED", "Water:", "Steering", "Machines:"]
 }
 
 test "the purse comes between what's left to dig and the hammers" {

@@ -7,9 +7,10 @@ pub fn keeps_secrets(a: Game, b: Game) -> Bool {
   proved require look_alike(a, b)
   claim result
 
-  proof chart_keeps_secrets(a, b)
+  proof banner_keeps_secrets(a, b)
   proof crew_keeps_secrets(a, b, :west)
   proof crew_keeps_secrets(a, b, :east)
+  proof summary_keeps_secrets(a, b)
   weekly(a) == weekly(b)
 }
 
@@ -48,9 +49,11 @@ spec fn is_hidden(game: Game, at: Int) -> Bool {
   from_west <= at < length - from_east
 }
 
-proof fn chart_keeps_secrets(a: Game, b: Game) {
+proof fn banner_keeps_secrets(a: Game, b: Game) {
   require look_alike(a, b)
-  claim charts.section(a) == charts.section(b)
+  claim banner(a) == banner(b)
+
+  prove charts.section(a) == charts.section(b)
 }
 
 proof fn crew_keeps_secrets(a: Game, b: Game, side: Side) {
@@ -64,4 +67,12 @@ proof fn crew_keeps_secrets(a: Game, b: Game, side: Side) {
   prove seepage(a.heading(side)) == seepage(b.heading(side))
   prove conditions(a.heading(side), a.mountain, a.known())
     == conditions(b.heading(side), b.mountain, b.known())
+}
+
+proof fn summary_keeps_secrets(a: Game, b: Game) {
+  spec heard = listen(a.west.passage.course, a.east.passage.course)
+
+  require look_alike(a, b)
+
+  claim summary(a, heard) == summary(b, heard)
 }
