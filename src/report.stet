@@ -1,5 +1,5 @@
-// The report that opens each week. It gives only what the crews could know. The terms
-// that its claims use are defined in report_proof.stet.
+// The report that opens each week. It gives only what the crews could know. The terms that its
+// claims use are defined in report_proof.stet.
 part report_proof, secrets
 
 import ./charts

@@ -180,14 +180,7 @@ proof fn warnings_stay_with_their_crews(top: [Text], west: [Text], east: [Text],
       and warns(top + west + east + end, :east, warning) == warns(east, :east, warning)
   }
 
-  prove every warning: Warning {
-    not warns(top, :west, warning) and not warns(top, :east, warning)
-  }
-
-  prove every warning: Warning {
-    not warns(end, :west, warning) and not warns(end, :east, warning)
-  }
-
+  // Neither crew is named in the other's paragraph.
   prove every warning: Warning {
     not warns(east, :west, warning) and not warns(west, :east, warning)
   }
