@@ -81,10 +81,20 @@ fn conditions(heading: Heading, mountain: Mountain, known: Known) -> List<Text> 
   var lines: List<Text> = [digging(heading, mountain)]
   if ground_ahead(heading, mountain, known) is some(warning) { lines.push(warning) }
   if roof(heading.walls) is some(warning) { lines.push(warning) }
+  add_other_conditions(edit lines, heading)
+  lines
+}
+
+fn add_other_conditions(edit lines: List<Text>, heading: Heading) {
+  // None of the new lines could be taken for either warning.
+  claim (old lines).is_prefix_of(lines)
+  claim every at in (old lines).size..lines.size {
+    lines[at] != fault_warning and not lines[at].starts_with("Roof: ")
+  }
+
   if seepage(heading) is some(warning) { lines.push(warning) }
   if heading.passage.aim != 0 { lines.push(steering(heading.passage.aim)) }
   if machinery(heading.machines) is some(line) { lines.push(line) }
-  lines
 }
 
 fn machinery(machines: Machines) -> Text? {
