@@ -28,14 +28,15 @@ The game's `help` (src/help.txt) gives the numbers for each order and each machi
 - The crews always hold the planned gradient, and err only in plan: north or south of the line, and in how far they've come.
 - A survey removes four fifths of the doubt gathered since the last one, and a quarter of the rest.
 - A crew's aim stays as it is until the next `steer`, even after a survey.
-- The wagons take less as a passage grows, and less again if they climb to the portal. Once they're full, a crew digs on until the siding is full too.
-- A roof fall or a flood stops the wagons, and with them digging, probing and surveying. Lining and pumping can go on.
+- The wagons take less as a passage grows, and less again if they climb to the portal.
+- A roof fall or a flood stops the wagons, and with them digging, probing and surveying. Lining and pumping can go on. Behind both, a refusal names the fall.
 - Overdue weak rock has an even chance of falling each week, unless the crew is lining. Lining takes the ground that will fall soonest, and then the ground that's only wet.
 
 ### Known rock
 - Rock is known to both crews once either has probed it or dug it, on whatever line. West's work counts for East's digging in the same week, but not the reverse.
-- A fault is tamed once any metre of it is known, so it bursts once at most. It's still shattered rock, with that rock's pace, weak roof and leaks, and the geologist still warns of the unknown part of its stretch.
-- "Probed for N m ahead." gives that crew's own probe. It appears when that reaches past the face and there's no warning.
+- A fault is tamed once any metre of it is known, so it bursts once at most. It's still shattered rock, with that rock's pace, weak roof and leaks.
+- The geologist warns a crew exactly when one of the 60 metres ahead of its face is both in a suspected stretch and not known, even if the fault there is already tamed.
+- Otherwise, "Probed for N m ahead." gives that crew's own probe, if that reaches past the face.
 
 ### Runs
 - A count is a last word of digits alone, after one or two orders, and may have leading zeros. A count of 1 is the same as none. A mistyped order is answered first, then a count outside 1 to 99, and only then an order that a crew can't carry out.
@@ -43,9 +44,9 @@ The game's `help` (src/help.txt) gives the numbers for each order and each machi
 - Of the reasons to stop, the end of every hire comes first, then a refusal and then a warning, and only the first is given. A warning stops a run even if nothing would have come of it. Rising water doesn't, until an order is refused.
 
 ### Machines and the purse
-- Each crew may hire one each of drills, an engine and pumps. Hiring and returning take no time. A hire that's both a repeat and too dear is refused as a repeat.
+- Each crew may hire one each of drills, an engine and pumps. A hire is refused if the crew already has that machine, or else if the purse couldn't pay the coming week's whole rent with it. A return is refused if the machine isn't on hire, or if it's been delivered and the rails are blocked.
 - A machine is delivered at the end of the first week that leaves its crew's rails clear, and works from the next. One that's returned and hired again has to be delivered again. The crew that breaks through gets no delivery that week. If that's East, West has already had its own.
-- Both crews share the purse. Each week costs the rent of every hired machine, whether it's working, idle or on its way, and so does the week of the breakthrough, for both crews. When the purse runs short, the hires end after that week's deliveries, even behind blocked rails. What's left can be spent on new hires.
+- Both crews share the purse. Each week costs the rent of every hired machine, whether it's working, idle or on its way, and so does the week of the breakthrough, for both crews. If the game goes on and a week leaves less than the next week's rent, every hire ends, after that week's deliveries and even behind blocked rails. What's left can be spent on new hires.
 - Drills shake the sights even in rock where they're no faster. The error that they've added stays when they go, until a survey.
 - Hired pumps add to what's lifted under any order, `pump` included, even behind a fall or a flood. The crew that digs uphill may hire them too, though they have nothing to lift.
 - Machines are listed in the order drills, engine, pumps. A report puts "(on the way)" after each one that isn't delivered yet.
@@ -53,16 +54,16 @@ The game's `help` (src/help.txt) gives the numbers for each order and each machi
 
 ### Meeting, passing and the ending
 - The deadline is the time that the rock alone would take two crews by hand, plus 10 weeks. So it hints at how slow the hidden rock is, but not where. A breakthrough in the last week counts.
-- Passages are 3 m wide, and touch if they share so much as a corner.
+- Passages touch if they share so much as a corner.
+- Hammers give a side only when the other passage is well off to it.
 - Faces that are exactly level haven't passed. Passing doesn't lose the game, since the crews can still turn and break in from the side, for a smaller fee. Crews that pass out of earshot aren't told. They have a negative "Left to dig", the chart and their probes.
 - If time runs out after the crews have passed, the ending gives the shorter of the distances that two side probes would.
-- The fee is £10,000, plus £1,000 for each week early, less £200 for each 0.1 m between the centres, £3 for each metre of overlap and all the rent that was paid.
 
 ### Figures and charts
 - "Dug about 60 m." is exact, so a player who adds up the news knows the true distance dug.
 - Positions and aims are rounded to a tenth of a metre. Distances between the passages are cut to one.
 - Once the books say that the faces overlap, "Left to dig" is negative.
-- Each column of a chart shows the middle metre of 30, so the last chart may stop short of the joint. A `*` marks a place that both crews share at that scale, whether or not they touch.
+- Each column of a chart shows the middle metre of 30, so the last chart may stop short of the joint. In either chart, crews that share a `*` may not touch.
 
 ### The program
 - A blank line repeats the report. The end of input quits. Nothing is saved.
