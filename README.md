@@ -62,14 +62,14 @@ However the work ends, a last chart shows from above where the passages really r
 ## What's proved
 The compiler proves these rules for every mountain, with any orders and any machines.
 
-- **The bounds hold.** Each real face, and the rock that's really left, is within the ± figures that the report prints. A survey never widens them.
+- **The bounds hold.** Each real face, and the rock that's really left, is within the ± figures that the report prints. A survey never widens its crew's figures.
 - **Tunnel stays where it was dug.** Only digging adds to it, at the pace of its rock. A week's digging makes 16 to 60 m, unless a breakthrough, a burst or the far side of the mountain cuts it short. A steer changes only that crew's aim.
 - **A breakthrough is real.** It's announced exactly when the real passages touch, and no crew digs on after that. No order is taken after a breakthrough or the deadline.
 - **Legal orders are accepted.** A pair of orders takes time exactly when both are legal. Refusals, questions and mistakes change nothing.
 - **No rubble vanishes.** Each load is outside or in the siding, which holds 30 at most. A crew that starts a week behind a fall or a flood digs and hauls nothing, but it can always line the fall or pump the flood.
 - **Water runs downhill.** None stands at the uphill face. Until a breakthrough, the other keeps all that comes in, less what's pumped out.
 - **You're warned in time.** A fault bursts only if neither crew has dug or probed any of it, and only after the geologist's warning. Apart from a burst, a roof falls only after "IT MAY FALL THIS WEEK", and never on a crew that's lining. No crew digs in a week whose report has hammers unless you were shown that report.
-- **Hammers and side probes tell the truth.** A report has hammers exactly when the faces are within 120 m of each other or, once they've passed, when either is that near the passage beside it. It gives no false side, and never says that they've passed unless they have. Once the faces are level or past, a probe gives the true side and distance of the other passage.
+- **Hammers and side probes tell the truth.** A report has hammers exactly when the faces are within 120 m of each other or, once they've passed, when either is that near the passage beside it. It gives no false side, and never says that they've passed unless they have. Once the faces are level or past, a probe gives the true side of the other passage, and its distance to a tenth of a metre.
 - **A report keeps secrets.** Apart from the hammers, it doesn't depend on how far off the line the crews really are, on their luck to come or on unknown rock. NOTES.md lists what isn't secret.
 - **The purse is never overdrawn.** Each week takes exactly the rent of what's on hire, each report prints the true purse and rent, and the fee is docked exactly what left the purse.
 - **Machines work only while they're hired and delivered.** None is delivered past a fall or a flood, and a hire or a return changes that machine alone.
